@@ -1,0 +1,117 @@
+// Reads the pages aloud in their running order, and has the singers act on each line.
+import ./cast { Candidate }
+import ./lines { Line, Phrase }
+import ./references { Reference }
+import ./running_order { RunningOrder }
+import ./script { Page }
+import ./stage { Outcome, Stage }
+
+pub data Place { page: Page, line_number: Int }
+
+pub fn Place.label(self) -> Text { "{@page.letter}{@line_number}" }
+
+pub data Mention { candidate: Candidate, place: Place }
+
+// What a reference meant, and why.
+pub data Binding {
+  reference: Reference,
+  antecedent: Mention?,
+  passed_over: Mention?,       // by the word "other"
+  ruled_out: List<Candidate>,  // They were more recent, but already had a part in the line.
+}
+
+pub type Reading = name(Candidate) | reference(Binding)
+
+pub fn Reading.meaning(self) -> Candidate? {
+  match self {
+    :name(candidate) => candidate
+    :reference(binding) => binding.antecedent?.candidate
+  }
+}
+
+// A line as it was performed.
+pub data Beat {
+  place: Place,
+  line: Line,
+  readings: List<Reading>,  // There's one for each of the line's phrases.
+  outcome: Outcome?,        // This is none if the line was flagged, so that nobody could act on it.
+}
+
+pub fn Beat.is_flagged(self) -> Bool { @outcome is none }
+
+pub fn Beat.is_protested(self) -> Bool { @outcome is some(:protested(_)) }
+
+pub data Scene { page: Page, beats: List<Beat> }
+
+pub type Performance {
+  pub readonly scenes: List<Scene> = [],
+  pub readonly mentions: List<Mention> = [],  // oldest first
+  pub readonly stage: Stage = Stage.new(),
+}
+
+// Nothing is kept from one performance to the next, so every reference is resolved afresh.
+pub fn perform(order: RunningOrder) -> Performance {
+  claim result.scenes.map(scene => scene.page) == order.pages
+
+  var scenes = List<Scene>(), mentions = List<Mention>(), stage = Stage.new()
+  for page in order.pages {
+    var beats = List<Beat>()
+    for at, line in page.lines() {
+      beats.push(perform_line(line, Place { page, line_number: at + 1 }, edit mentions, edit stage))
+    }
+
+    scenes.push(Scene { page, beats })
+  }
+
+  Performance { scenes, mentions, stage }
+}
+
+pub fn Performance.beats(self) -> List<Beat> { @scenes.flat_map(scene => scene.beats) }
+
+fn perform_line(line: Line, place: Place, edit mentions: List<Mention>, edit stage: Stage) -> Beat {
+  claim result.is_flagged() == result.readings.any(reading => reading.meaning() is none)
+  claim if result.is_flagged() or result.is_protested() { identical(stage, old stage) }
+
+  readings = read_aloud(line, place, edit mentions)
+  if readings.any(reading => reading.meaning() is none) {
+    return Beat { place, line, readings, outcome: none }
+  }
+
+  deed = line.deed(readings.filter_map(reading => reading.meaning()))
+  Beat { place, line, readings, outcome: stage.act(deed) }
+}
+
+// Whatever the narrator says is a mention, by name or not, even if the line comes to nothing.
+fn read_aloud(line: Line, place: Place, edit mentions: List<Mention>) -> List<Reading> {
+  var in_line = line.named(), readings = List<Reading>()
+  for part in line.parts {
+    reading = read_phrase(part.phrase, mentions, in_line)
+    if reading.meaning() is some(candidate) {
+      in_line.push_unique(candidate)
+      mentions.push(Mention { candidate, place })
+    }
+
+    readings.push(reading)
+  }
+
+  readings
+}
+
+fn read_phrase(phrase: Phrase, mentions: [Mention], in_line: [Candidate]) -> Reading {
+  match phrase {
+    :name(candidate) => :name(candidate)
+    :reference(reference) => :reference(bind(reference, mentions, in_line))
+  }
+}
+
+fn bind(reference: Reference, mentions: [Mention], in_line: [Candidate]) -> Binding {
+  candidates = mentions.map(mention => mention.candidate)
+  resolution = reference.resolve(candidates, in_line)
+  more_recent = candidates[(resolution.antecedent else 0)..]
+  Binding {
+    reference,
+    antecedent: resolution.antecedent.map(at => mentions[at]),
+    passed_over: resolution.passed_over.map(at => mentions[at]),
+    ruled_out: in_line.filter(other => reference.fits(other, []) and more_recent.has(other)),
+  }
+}
