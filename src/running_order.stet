@@ -23,6 +23,9 @@ pub fn RunningOrder.hand_back(edit self, pages: [Page]) {
   @pages = longer
 }
 
+// Removes the last page, and returns it.
+pub fn RunningOrder.take_back(edit self) -> Page? { @pages.pop() }
+
 // The pages that are still in the orchestra.
 pub fn RunningOrder.loose(self) -> List<Page> {
   claim every page: Page { result.has(page) != @pages.has(page) }

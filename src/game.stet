@@ -1,0 +1,98 @@
+// Answers each of the player's commands.
+import ./cast { Prop, Singer }
+import ./commands { Command }
+import ./performance { perform }
+import ./prose
+import ./running_order { RunningOrder }
+import ./script { Page }
+import ./transcript
+
+const help = """
+    f, or f b h   hand pages back to the narrator, who reads them at once
+    pages         look at the pages that are still in the orchestra
+    undo, again   take back the last page, or all of them
+    help, quit
+
+  A pronoun takes the most recently mentioned man, woman or prop that isn't
+  already in its line. "The other" passes over that one, and takes the one before.
+  """
+
+pub type Game { order: RunningOrder = RunningOrder.new(), pub readonly is_over: Bool = false }
+
+pub fn Game.new() -> Game { Game {} }
+
+pub fn Game.welcome(self) -> List<Text> {
+  cast = Singer.all.map(singer => "{singer.title} ({singer.billing})")
+  props = Prop.all.map(prop => "{prop.title}")
+  blocks([
+    ["PAGES IN THE WIND"],
+    prose.paragraph(
+      "",
+      "A gust has scattered the narrator's script across the orchestra. Hand the pages back in any "
+        + "order, and the singers will do whatever they hear. They are {prose.series(cast)}. "
+        + "On the grass lie {prose.series(props)}.",
+    ),
+    @loose_pages(),
+    help_rows(),
+  ])
+}
+
+// Returns the lines to print.
+pub fn Game.respond(edit self, line: Str) -> List<Text> {
+  command = commands.parse(line)
+    else return ["That's neither a command nor a page from A to I. Type help for the commands."]
+
+  match command {
+    :hand_back(pages) => @hand_back(pages)
+    :pages => @loose_pages()
+    :undo => {
+      page = @order.take_back() else return ["No page has been handed back yet."]
+      ["Page {page.letter} blows away again, and everyone forgets it.", @progress()]
+    }
+    :again => {
+      @order = RunningOrder.new()
+      ["Another gust! The singers go back to their places.", @progress()]
+    }
+    :help => help_rows()
+    :quit => {
+      @is_over = true
+      [@farewell()]
+    }
+  }
+}
+
+fn Game.hand_back(edit self, pages: [Page]) -> List<Text> {
+  already_read = @order.pages.size
+  @order.hand_back(pages) catch repeated {
+    return ["Page {repeated.page.letter} can only be performed once, so nothing was handed back."]
+  }
+
+  show = perform(@order)
+  blocks(show.scenes[already_read..].map(scene => transcript.performed(scene)) + [[@progress()]])
+}
+
+fn Game.loose_pages(self) -> List<Text> {
+  if @order.is_complete() { return [@progress()] }
+  @order.loose().flat_map(page => transcript.written(page))
+}
+
+fn Game.progress(self) -> Text {
+  if @order.is_complete() {
+    return "Every page has been performed. Type again for a new order."
+  }
+
+  loose = "In the orchestra: {letters(@order.loose())}."
+  if @order.pages.is_empty() { loose } else { "Performed: {letters(@order.pages)}. {loose}" }
+}
+
+fn Game.farewell(self) -> Text {
+  if @order.is_complete() { return "The audience folds up its chairs." }
+  "Rain stops the opera, with {@order.loose().size.with_noun("page", "pages")} unread."
+}
+
+fn letters(pages: [Page]) -> Text { pages.map(page => page.letter).join(" ") }
+
+fn help_rows() -> List<Text> { help.lines().map(row => "{row}") }
+
+// Puts a blank line between the blocks.
+fn blocks(parts: [List<Text>]) -> List<Text> { parts.join([""]) }

@@ -1,0 +1,53 @@
+// Shows the pages, both as they're written and as they were performed.
+import ./performance { Beat, Place, Reading, Scene }
+import ./prose
+import ./script { Page }
+import ./wording
+
+const margin = "        "
+
+pub fn written(page: Page) -> List<Text> {
+  var rows: List<Text> = [heading(page)]
+  for at, line in page.lines() {
+    rows += numbered(Place { page, line_number: at + 1 }, line.text())
+  }
+
+  rows
+}
+
+pub fn performed(scene: Scene) -> List<Text> {
+  [heading(scene.page)] + scene.beats.flat_map(beat => {
+    numbered(beat.place, beat.line.fill(beat.readings.map(r => annotated(r)))) + reaction(beat)
+  })
+}
+
+fn heading(page: Page) -> Text { "Page {page.letter}: {page.title}" }
+
+pub fn numbered(place: Place, text: Str) -> List<Text> {
+  prose.paragraph("  {place.label()}  ", text)
+}
+
+fn annotated(reading: Reading) -> Text {
+  match reading {
+    :name(candidate) => candidate.title()
+    :reference(binding) => "{binding.reference.words} [{reading.meaning()?.title() else "???"}]"
+  }
+}
+
+fn reaction(beat: Beat) -> List<Text> {
+  match beat.outcome {
+    none => prose.paragraph("{margin}?? ", "{flag(beat)} The line is lost on the wind.")
+    some(:protested(protest)) => prose.paragraph("{margin}!! ", wording.protest(protest))
+    some(:done(some(consequence))) => prose.paragraph(margin, wording.consequence(consequence))
+    some(:done(none)) => []
+  }
+}
+
+fn flag(beat: Beat) -> Text {
+  unresolved = beat.readings.filter_map(reading => match reading {
+    :reference(binding) if binding.antecedent is none => "\"{binding.reference.words}\""
+    else => none
+  })
+
+  "No possible meaning for {prose.series(unresolved)}."
+}
