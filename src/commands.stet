@@ -1,13 +1,19 @@
 // Reads what the player types.
+import ./performance { Place }
 import ./script { Page }
 
-pub type Command = hand_back(List<Page>) | pages | undo | again | help | quit
+// What the player asks about.
+pub type Passage = last_page | page(Page) | line(Place)
+
+pub type Command = hand_back(List<Page>) | why(Passage) | pages | undo | again | help | quit
 
 // Returns none if the line isn't a command.
 pub fn parse(line: Str) -> Command? {
   typed = line.lower_ascii().replace(",", " ")
   words = typed.words().list()
   match words[..] {
+    ["why"] => :why(:last_page)
+    ["why", label] => :why(try parse_passage(label))
     ["pages"] => :pages
     ["undo"] => :undo
     ["again"] => :again
@@ -15,6 +21,13 @@ pub fn parse(line: Str) -> Command? {
     ["quit"] => :quit
     else => :hand_back(try parse_pages(words.join("")))
   }
+}
+
+// Reads a page's letter, or a line's label such as "b2".
+fn parse_passage(label: Str) -> Passage? {
+  page = try Page.from_name(label.first_bytes(1))
+  if label.size == 1 { return :page(page) }
+  :line(Place { page, line_number: try label[1..].to_int() })
 }
 
 fn parse_pages(letters: Str) -> List<Page>? {

@@ -1,6 +1,7 @@
 // Answers each of the player's commands.
 import ./cast { Prop, Singer }
-import ./commands { Command }
+import ./commands { Command, Passage }
+import ./explanation
 import ./performance { perform }
 import ./prose
 import ./running_order { RunningOrder }
@@ -10,12 +11,15 @@ import ./transcript
 const help = """
     f, or f b h   hand pages back to the narrator, who reads them at once
     pages         look at the pages that are still in the orchestra
+    why           ask what the last page's pronouns meant (or why b, or why b2)
     undo, again   take back the last page, or all of them
     help, quit
 
   A pronoun takes the most recently mentioned man, woman or prop that isn't
   already in its line. "The other" passes over that one, and takes the one before.
   """
+
+const nothing_performed = "No page has been handed back yet."
 
 pub type Game { order: RunningOrder = RunningOrder.new(), pub readonly is_over: Bool = false }
 
@@ -44,9 +48,10 @@ pub fn Game.respond(edit self, line: Str) -> List<Text> {
 
   match command {
     :hand_back(pages) => @hand_back(pages)
+    :why(passage) => @explain(passage)
     :pages => @loose_pages()
     :undo => {
-      page = @order.take_back() else return ["No page has been handed back yet."]
+      page = @order.take_back() else return [nothing_performed]
       ["Page {page.letter} blows away again, and everyone forgets it.", @progress()]
     }
     :again => {
@@ -69,6 +74,22 @@ fn Game.hand_back(edit self, pages: [Page]) -> List<Text> {
 
   show = perform(@order)
   blocks(show.scenes[already_read..].map(scene => transcript.performed(scene)) + [[@progress()]])
+}
+
+fn Game.explain(self, passage: Passage) -> List<Text> {
+  page = match passage {
+    :last_page => @order.pages.last() else return [nothing_performed]
+    :page(asked) => asked
+    :line(place) => place.page
+  }
+
+  show = perform(@order)
+  scene = show.scenes.first_where(scene => scene.page == page)
+    else return ["Page {page.letter} hasn't been read, so its pronouns mean nothing yet."]
+  :line(place) = passage else return scene.beats.flat_map(beat => explanation.explain(beat))
+  beat = scene.beats.first_where(beat => beat.place == place)
+    else return ["Page {page.letter} has lines 1 to {scene.beats.size}."]
+  explanation.explain(beat)
 }
 
 fn Game.loose_pages(self) -> List<Text> {

@@ -43,3 +43,35 @@ test "only the loose pages are listed" {
       I2  The other one forgives him, at considerable length.
     """
 }
+
+test "why says which mention each reference took, and what it passed by" {
+  expect reply(["f b h d a", "why"]) == """
+      A1  The other man, pale with jealousy, seizes the dagger.
+          - "the other man" is Tonio (in D1), the most recently mentioned man, apart
+            from Orlando (in D2), whom "other" passes over.
+      A2  He stabs the other one with it, in C minor.
+          - "he" is Tonio (in A1), the most recently mentioned man.
+          - "the other one" is Lucinda (in D2), the most recently mentioned singer,
+            apart from Tonio (already in this line) and Orlando (in D2), whom
+            "other" passes over.
+          - "it" is the dagger (in A1), the most recently mentioned prop.
+    """
+}
+
+test "why says how a reference came to have no meaning" {
+  expect reply(["g f", "why g2"]).contains("\"him\" has no possible meaning. No man has been")
+  expect reply(["f a", "why a1"]) == """
+      A1  The other man, pale with jealousy, seizes the dagger.
+          - "the other man" has no possible meaning. No man has been mentioned,
+            apart from Tonio (in F3), whom "other" passes over.
+    """
+}
+
+test "why can ask about any page or line that has been read" {
+  expect reply(["f b", "why f"]) == reply(["f", "why"])
+  expect reply(["f", "why F1"]).ends_with("This line has only names.")
+  expect reply(["why"]) == "No page has been handed back yet."
+  expect reply(["f", "why b1"]) == "Page B hasn't been read, so its pronouns mean nothing yet."
+  expect reply(["f", each("why f0", "why f4", "why f-1")]) == "Page F has lines 1 to 3."
+  expect reply(["f", each("why é", "why fé", "why z")]).starts_with("That's neither")
+}
