@@ -5,7 +5,7 @@ import ./script { Page }
 // What the player asks about.
 pub type Passage = last_page | page(Page) | line(Place)
 
-pub type Command = hand_back(List<Page>) | why(Passage) | pages | undo | again | help | quit
+pub type Command = hand_back(List<Page>) | why(Passage) | pages | stage | undo | again | help | quit
 
 // Returns none if the line isn't a command.
 pub fn parse(line: Str) -> Command? {
@@ -15,6 +15,7 @@ pub fn parse(line: Str) -> Command? {
     ["why"] => :why(:last_page)
     ["why", label] => :why(try parse_passage(label))
     ["pages"] => :pages
+    ["stage"] => :stage
     ["undo"] => :undo
     ["again"] => :again
     [] | ["help" | "?"] => :help

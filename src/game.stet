@@ -1,4 +1,5 @@
 // Answers each of the player's commands.
+import ./affairs
 import ./cast { Prop, Singer }
 import ./commands { Command, Passage }
 import ./explanation
@@ -12,6 +13,7 @@ const help = """
     f, or f b h   hand pages back to the narrator, who reads them at once
     pages         look at the pages that are still in the orchestra
     why           ask what the last page's pronouns meant (or why b, or why b2)
+    stage         see who holds, loves and has forgiven what
     undo, again   take back the last page, or all of them
     help, quit
 
@@ -50,6 +52,7 @@ pub fn Game.respond(edit self, line: Str) -> List<Text> {
     :hand_back(pages) => @hand_back(pages)
     :why(passage) => @explain(passage)
     :pages => @loose_pages()
+    :stage => @describe_stage()
     :undo => {
       page = @order.take_back() else return [nothing_performed]
       ["Page {page.letter} blows away again, and everyone forgets it.", @progress()]
@@ -90,6 +93,13 @@ fn Game.explain(self, passage: Passage) -> List<Text> {
   beat = scene.beats.first_where(beat => beat.place == place)
     else return ["Page {page.letter} has lines 1 to {scene.beats.size}."]
   explanation.explain(beat)
+}
+
+fn Game.describe_stage(self) -> List<Text> {
+  show = perform(@order)
+  names = show.by_recency().map(candidate => "{candidate.title()}")
+  recency = if names.is_empty() { "nothing yet" } else { names.join(", ") }
+  affairs.describe(show.stage) + prose.paragraph("", "Mentioned, latest first: {recency}.")
 }
 
 fn Game.loose_pages(self) -> List<Text> {

@@ -75,3 +75,22 @@ test "why can ask about any page or line that has been read" {
   expect reply(["f", each("why f0", "why f4", "why f-1")]) == "Page F has lines 1 to 3."
   expect reply(["f", each("why é", "why fé", "why z")]).starts_with("That's neither")
 }
+
+test "stage shows who holds, loves and has forgiven what" {
+  expect reply(["stage"]).ends_with("""
+      - Nobody holds the ring, the dagger or the elixir.
+    Mentioned, latest first: nothing yet.
+    """)
+  expect reply(["f b h d a g c i e", "stage"]) == """
+      - Lucinda is dead, loves Orlando and holds the ring. Lucinda has not forgiven
+        Tonio for the stabbing.
+      - Marietta is married to Orlando and loves Orlando. Marietta has forgiven
+        Orlando for the theft of the elixir.
+      - Orlando is married to Marietta, loves Marietta and holds the elixir. Orlando
+        has not forgiven Tonio for the theft of the dagger.
+      - Tonio loves Marietta and holds the dagger. Tonio has not forgiven Lucinda
+        for the spurning.
+    Mentioned, latest first: Marietta, Orlando, the elixir, Tonio, the dagger,
+    Lucinda, the ring.
+    """
+}

@@ -68,6 +68,13 @@ pub fn perform(order: RunningOrder) -> Performance {
 
 pub fn Performance.beats(self) -> List<Beat> { @scenes.flat_map(scene => scene.beats) }
 
+// Everything that has been mentioned, with the most recent first.
+pub fn Performance.by_recency(self) -> List<Candidate> {
+  var candidates = List<Candidate>()
+  for mention in reverse @mentions { candidates.push_unique(mention.candidate) }
+  candidates
+}
+
 fn perform_line(line: Line, place: Place, edit mentions: List<Mention>, edit stage: Stage) -> Beat {
   claim result.is_flagged() == result.readings.any(reading => reading.meaning() is none)
   claim if result.is_flagged() or result.is_protested() { identical(stage, old stage) }

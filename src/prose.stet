@@ -14,10 +14,10 @@ pub fn paragraph(lead: Str, text: Str) -> List<Text> {
 }
 
 // As in "a, b and c".
-pub fn series(items: [Text]) -> Text {
+pub fn series(items: [Text], conjunction: Str = "and") -> Text {
   match items {
     [] | [_] => items.join("")
-    [.., last] => items[..items.size - 1].join(", ") + " and " + last
+    [.., last] => items[..items.size - 1].join(", ") + " {conjunction} {last}"
   }
 }
 
