@@ -5,7 +5,16 @@ import ./script { Page }
 // What the player asks about.
 pub type Passage = last_page | page(Page) | line(Place)
 
-pub type Command = hand_back(List<Page>) | why(Passage) | pages | stage | undo | again | help | quit
+pub type Command =
+  | hand_back(List<Page>)
+  | why(Passage)
+  | pages
+  | stage
+  | note
+  | undo
+  | again
+  | help
+  | quit
 
 // Returns none if the line isn't a command.
 pub fn parse(line: Str) -> Command? {
@@ -16,6 +25,7 @@ pub fn parse(line: Str) -> Command? {
     ["why", label] => :why(try parse_passage(label))
     ["pages"] => :pages
     ["stage"] => :stage
+    ["note"] => :note
     ["undo"] => :undo
     ["again"] => :again
     [] | ["help" | "?"] => :help

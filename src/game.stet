@@ -4,6 +4,7 @@ import ./cast { Prop, Singer }
 import ./commands { Command, Passage }
 import ./explanation
 import ./performance { perform }
+import ./program_note
 import ./prose
 import ./running_order { RunningOrder }
 import ./script { Page }
@@ -14,6 +15,7 @@ const help = """
     pages         look at the pages that are still in the orchestra
     why           ask what the last page's pronouns meant (or why b, or why b2)
     stage         see who holds, loves and has forgiven what
+    note          read the program note, once every page has been performed
     undo, again   take back the last page, or all of them
     help, quit
 
@@ -30,7 +32,7 @@ pub fn Game.new() -> Game { Game {} }
 pub fn Game.welcome(self) -> List<Text> {
   cast = Singer.all.map(singer => "{singer.title} ({singer.billing})")
   props = Prop.all.map(prop => "{prop.title}")
-  blocks([
+  prose.blocks([
     ["PAGES IN THE WIND"],
     prose.paragraph(
       "",
@@ -53,6 +55,8 @@ pub fn Game.respond(edit self, line: Str) -> List<Text> {
     :why(passage) => @explain(passage)
     :pages => @loose_pages()
     :stage => @describe_stage()
+    :note if @order.is_complete() => program_note.write(perform(@order))
+    :note => ["The printer is waiting for the rest of the plot.", @progress()]
     :undo => {
       page = @order.take_back() else return [nothing_performed]
       ["Page {page.letter} blows away again, and everyone forgets it.", @progress()]
@@ -76,7 +80,9 @@ fn Game.hand_back(edit self, pages: [Page]) -> List<Text> {
   }
 
   show = perform(@order)
-  blocks(show.scenes[already_read..].map(scene => transcript.performed(scene)) + [[@progress()]])
+  var parts = show.scenes[already_read..].map(scene => transcript.performed(scene))
+  if @order.is_complete() { parts.push(program_note.write(show)) }
+  prose.blocks(parts + [[@progress()]])
 }
 
 fn Game.explain(self, passage: Passage) -> List<Text> {
@@ -124,6 +130,3 @@ fn Game.farewell(self) -> Text {
 fn letters(pages: [Page]) -> Text { pages.map(page => page.letter).join(" ") }
 
 fn help_rows() -> List<Text> { help.lines().map(row => "{row}") }
-
-// Puts a blank line between the blocks.
-fn blocks(parts: [List<Text>]) -> List<Text> { parts.join([""]) }

@@ -94,3 +94,9 @@ test "stage shows who holds, loves and has forgiven what" {
     Lucinda, the ring.
     """
 }
+
+test "the program note comes after the last page, and not before" {
+  expect reply(["fbhdagci", "note"]).starts_with("The printer is waiting")
+  expect not reply(["fbhdagci"]).contains("PROGRAM NOTE")
+  expect reply(["fbhdagci", "e"]).contains(reply(["fbhdagcie", "note"]))
+}

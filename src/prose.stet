@@ -13,6 +13,9 @@ pub fn paragraph(lead: Str, text: Str) -> List<Text> {
   rows
 }
 
+// Puts a blank line between the blocks.
+pub fn blocks(parts: [List<Text>]) -> List<Text> { parts.join([""]) }
+
 // As in "a, b and c".
 pub fn series(items: [Text], conjunction: Str = "and") -> Text {
   match items {
