@@ -10,7 +10,7 @@ test "a page is performed as it's handed back, with its meanings, flags and prot
     Page G: The Apothecary
       G1  Marietta arrives by donkey and snatches up the elixir.
       G2  She [Marietta] falls in love with him [???], against medical advice.
-            ?? No possible meaning for "him". The line is lost on the wind.
+            ?? No possible meaning for "him". Nobody moves.
 
     Performed: G. In the orchestra: A B C D E F H I.
     """

@@ -193,9 +193,10 @@ fn Stage.carry_out(edit self, deed: Deed) -> Consequence? {
       if former == other { :loves_again(lover) } else { :forsakes(lover, former) }
     }
     :spurns(spurner, suitor) => {
-      if @loves(spurner, suitor) { _ = @beloved.swap_remove(spurner) }
       @wrongs.push(Wrong { culprit: spurner, victim: suitor, offense: :spurning })
-      none
+      if not @loves(spurner, suitor) { return none }
+      _ = @beloved.swap_remove(spurner)
+      :forsakes(spurner, suitor)
     }
     :stabs(killer, victim, _) => {
       @dead.add(victim)

@@ -30,7 +30,8 @@ test "a new love replaces the old one" {
 
 test "only a suitor can be spurned, and the suitor goes on loving" {
   expect outcome([], :spurns(:lucinda, :tonio)) == protested(:tonio, :does_not_love(:lucinda))
-  stage = after([:loves(:tonio, :lucinda), :loves(:lucinda, :tonio), :spurns(:lucinda, :tonio)])
+  var stage = after([:loves(:tonio, :lucinda), :loves(:lucinda, :tonio)])
+  expect stage.act(:spurns(:lucinda, :tonio)) == :done(:forsakes(:lucinda, :tonio))
   expect stage.beloved == Map.of_pairs([(Singer.tonio, Singer.lucinda)])
 }
 

@@ -36,7 +36,7 @@ fn annotated(reading: Reading) -> Text {
 
 fn reaction(beat: Beat) -> List<Text> {
   match beat.outcome {
-    none => prose.paragraph("{margin}?? ", "{flag(beat)} The line is lost on the wind.")
+    none => prose.paragraph("{margin}?? ", "{flag(beat)} Nobody moves.")
     some(:protested(protest)) => prose.paragraph("{margin}!! ", wording.protest(protest))
     some(:done(some(consequence))) => prose.paragraph(margin, wording.consequence(consequence))
     some(:done(none)) => []

@@ -21,7 +21,7 @@ fn complaint(grievance: Complaint) -> Text {
 
 pub fn consequence(event: Consequence) -> Text {
   match event {
-    :robbed(victim, prop) => "{victim.title}, robbed of {prop.title}, swears revenge."
+    :robbed(victim, prop) => "{victim.title} has been robbed of {prop.title}!"
     :forsakes(lover, former) => "{lover.title} forgets all about {former.title}."
     :loves_again(lover) => "For {lover.title}, this is nothing new."
     :dies(victim) => "{victim.title} dies, eventually."
