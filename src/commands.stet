@@ -11,6 +11,7 @@ pub type Command =
   | pages
   | stage
   | note
+  | requests
   | undo
   | again
   | help
@@ -26,6 +27,7 @@ pub fn parse(line: Str) -> Command? {
     ["pages"] => :pages
     ["stage"] => :stage
     ["note"] => :note
+    ["requests"] => :requests
     ["undo"] => :undo
     ["again"] => :again
     [] | ["help" | "?"] => :help

@@ -3,9 +3,10 @@ import ./affairs
 import ./cast { Prop, Singer }
 import ./commands { Command, Passage }
 import ./explanation
-import ./performance { perform }
+import ./performance { Performance, perform }
 import ./program_note
 import ./prose
+import ./requests { Request }
 import ./running_order { RunningOrder }
 import ./script { Page }
 import ./transcript
@@ -16,6 +17,7 @@ const help = """
     why           ask what the last page's pronouns meant (or why b, or why b2)
     stage         see who holds, loves and has forgiven what
     note          read the program note, once every page has been performed
+    requests      see which endings the audience is hoping for
     undo, again   take back the last page, or all of them
     help, quit
 
@@ -25,7 +27,11 @@ const help = """
 
 const nothing_performed = "No page has been handed back yet."
 
-pub type Game { order: RunningOrder = RunningOrder.new(), pub readonly is_over: Bool = false }
+pub type Game {
+  order: RunningOrder = RunningOrder.new(),
+  granted: Set<Request> = Set(),  // by any performance since the program started
+  pub readonly is_over: Bool = false,
+}
 
 pub fn Game.new() -> Game { Game {} }
 
@@ -57,6 +63,7 @@ pub fn Game.respond(edit self, line: Str) -> List<Text> {
     :stage => @describe_stage()
     :note if @order.is_complete() => program_note.write(perform(@order))
     :note => ["The printer is waiting for the rest of the plot.", @progress()]
+    :requests => Request.all.flat_map(request => @checkbox(request))
     :undo => {
       page = @order.take_back() else return [nothing_performed]
       ["Page {page.letter} blows away again, and everyone forgets it.", @progress()]
@@ -81,8 +88,24 @@ fn Game.hand_back(edit self, pages: [Page]) -> List<Text> {
 
   show = perform(@order)
   var parts = show.scenes[already_read..].map(scene => transcript.performed(scene))
-  if @order.is_complete() { parts.push(program_note.write(show)) }
+  if @order.is_complete() { parts += [program_note.write(show), @grant_requests(show)] }
   prose.blocks(parts + [[@progress()]])
+}
+
+fn Game.grant_requests(edit self, show: Performance) -> List<Text> {
+  fresh = Request.all.filter(request => not @granted.has(request) and request.is_granted_by(show))
+  @granted.extend(fresh)
+  score = if @granted.size == Request.all.size {
+    "Bravissimo! Every request has been granted, and even the wind applauds."
+  } else {
+    "Requests granted: {@granted.size} of {Request.all.size}. Type requests to see them all."
+  }
+
+  fresh.flat_map(request => @checkbox(request)) + [score]
+}
+
+fn Game.checkbox(self, request: Request) -> List<Text> {
+  prose.paragraph(if @granted.has(request) { "  [x] " } else { "  [ ] " }, request.wish)
 }
 
 fn Game.explain(self, passage: Passage) -> List<Text> {

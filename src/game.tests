@@ -100,3 +100,12 @@ test "the program note comes after the last page, and not before" {
   expect not reply(["fbhdagci"]).contains("PROGRAM NOTE")
   expect reply(["fbhdagci", "e"]).contains(reply(["fbhdagcie", "note"]))
 }
+
+test "requests are granted by whole performances, and stay granted" {
+  expect not reply(["f b e", "requests"]).contains("[x]")
+  expect reply(["acdifbegh"])
+    .contains("  [x] The priest wants a wedding.\nRequests granted: 1 of 7")
+  expect not reply(["acdifbegh", "undo", "h"]).contains("[x]")
+  expect reply(["acdifbegh", "again", "requests"]).count("[x]") == 1
+  expect reply(["fbhieagcd", "again", "fbehidgca"]).contains("Bravissimo!")
+}

@@ -1,0 +1,14 @@
+import ./helpers { performed }
+
+fn granted(letters: Str) -> List<Request> {
+  Request.all.filter(request => request.is_granted_by(performed(letters)))
+}
+
+test "every request can be granted, and none is granted for nothing" {
+  expect granted("abcdefghi") == []
+  expect granted("acdifbegh") == [:priest]
+  expect granted("fbhdagcie") == [:priest, :prompter, :conductor]
+  expect granted("fbehidgca") == [:priest, :prompter, :conductor, :critic]
+  expect granted("fbehdagci") == [:priest, :prompter, :conductor]  // Lucinda is wed, but dead.
+  expect granted("fbhieagcd") == [:priest, :prompter, :doctor, :conductor, :children, :mother]
+}
