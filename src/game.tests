@@ -1,3 +1,8 @@
+import random
+import ./model { model_of }
+import ./stage { Stage }
+import ./wording
+
 // Plays the commands, and returns the reply to the last.
 fn reply(typed: [Str]) -> Text {
   var game = Game.new(), rows = List<Text>()
@@ -108,4 +113,84 @@ test "requests are granted by whole performances, and stay granted" {
   expect not reply(["acdifbegh", "undo", "h"]).contains("[x]")
   expect reply(["acdifbegh", "again", "requests"]).count("[x]") == 1
   expect reply(["fbhieagcd", "again", "fbehidgca"]).contains("Bravissimo!")
+}
+
+// Undoes the wrapping, and the capital letters that begin sentences.
+fn flat(text: Str) -> Text { text.lower_ascii().words().list().join(" ") }
+
+fn facts_of(stage: Stage) -> List<Text> {
+  facts = stage.holders.map((prop, holder) => "{holder.title} holds {prop.title}")
+    + stage.beloved.map((lover, other) => "{lover.title} loves {other.title}")
+    + stage.spouses.map((singer, spouse) => "{singer.title} is married to {spouse.title}")
+    + stage.dead.map(singer => "{singer.title} is dead")
+    + stage.wrongs.map(wrong => {
+      verb = if wrong.is_forgiven { "has forgiven" } else { "has not forgiven" }
+      "{wrong.victim.title} {verb} {wrong.culprit.title} for {wording.offense(wrong.offense)}"
+    })
+
+  facts.sorted()
+}
+
+// Expects each piece after the one before.
+fn expect_in_order(text: Str, pieces: [Text]) {
+  var rest = flat(text)
+  for piece in pieces {
+    expect rest.contains(flat(piece))
+    rest = "{rest.cut_text(flat(piece)).1 else panic("it contains the piece")}"
+  }
+}
+
+fn expect_agreement(pages: [Page]) {
+  model = model_of(pages)
+  var game = Game.new()
+  printed = game.respond(letters(pages)).join("\n")
+  (performance, some(note)) = printed.cut_text("PROGRAM NOTE") else panic("there's no note")
+  (plot, _) = note.cut_text("As the curtain falls")
+
+  expect performance.lines().count(row => row.starts_with("Page ")) == Page.all.size
+  expect_in_order(performance, model.lines.map(line => match line.verdict {
+    :done => "{line.label} {line.annotated}"
+    :protested => "{line.label} {line.annotated} !!"
+    :flagged => "{line.label} {line.annotated} ?? No possible meaning"
+  }))
+
+  expect performance.count("!! ") == model.lines.count(line => line.verdict == :protested)
+  expect performance.count("?? No") == model.lines.count(line => line.verdict == :flagged)
+  expect facts_of(perform(game.order).stage) == model.facts.sorted()
+
+  expect_in_order(plot, model.lines.filter(line => line.verdict == :done).map(l => l.with_names))
+  for line in model.lines {
+    expect flat(plot).contains(flat(line.with_names)) == (line.verdict == :done)
+    expect_in_order(game.respond("why {line.label}").join("\n"), line.reasons)
+  }
+
+  pronouns = ["he", "him", "his", "she", "her", "it", "its", "other", "[???]"]
+  expect not flat(note).words().any(word => pronouns.has(word.trim_chars(punctuation)))
+  expect printed.lines().all(row => row.size <= 80)
+}
+
+const punctuation = ascii_set(".,!\"")
+
+// Starting with F, as a player soon learns to, gets more lines as far as the singers.
+test "the transcript, the stage, why and the note agree with the model" (
+  seed: u64,
+  starts_well: Bool,
+) {
+  var rng = random.new(seed), pages = copy Page.all[..]
+  rng.shuffle(edit pages)
+  if starts_well { pages.sort_by(page => page != :f) }
+  expect_agreement(pages)
+}
+
+fn flawless_orders(start: [Page]) -> List<List<Page>> {
+  if model_of(start).lines.any(line => line.verdict != :done) { return [] }
+  if start.size == Page.all.size { return [copy start] }
+  Page.all.filter(page => not start.has(page)).flat_map(page => flawless_orders(start + [page]))
+}
+
+// Random orders are almost never flawless, so these are searched for.
+test "a hundred orders are flawless, and the game agrees with the model on each" {
+  orders = flawless_orders([])
+  expect orders.size == 100
+  for pages in orders { expect_agreement(pages) }
 }
