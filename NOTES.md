@@ -16,3 +16,26 @@
 4. Nothing impossible happens on stage. A singer protests, and everything stays as it was.
 5. When I ask what a pronoun meant, I'm told the meaning that was performed.
 6. The program note tells the plot that was performed, with every name filled in.
+
+## Other rules
+- Mentions count word by word, so a pronoun can take one from earlier on its own page. A resolved
+  pronoun is a mention, even in a line that's flagged or protested. The singers' protests and the
+  remarks on what follows from a line aren't mentions.
+- "The other one" is always a singer, of either sex. The dead remain candidates.
+- The dead can only sing. They keep what they hold and whom they love. They can be loved, robbed,
+  dosed and forgiven, but not given anything, spurned, stabbed or married.
+- Every prop starts on the grass. Taking one from its holder is theft, and nobody can take what they
+  already hold, or give or use what they don't.
+- Each singer loves one other at most, and a new love replaces the old.
+- Only a suitor can be spurned. The suitor goes on loving, and any love in return ends.
+- Only the dagger stabs, and it always kills. Only the elixir can be swallowed. It revives the dead,
+  makes the living love whoever gave the dose, and never runs out.
+- Theft, spurning and stabbing are wrongs. Forgiving someone covers all that they have done to you
+  so far, and is impossible if there's nothing left to forgive.
+- A wedding needs two who are alive, unmarried and in love with each other. Nothing ends a marriage.
+- The note's three acts tell only what happened. Protested and flagged lines are listed after them.
+- If a batch of pages has one that was already handed back, or has one twice, none of it is taken.
+- Pages may be typed in either case, with spaces, commas or nothing between them. An empty line
+  shows the help, and the end of the input quits.
+- Only a complete performance grants a request, which then stays granted until the program ends.
+  Nothing is saved.
