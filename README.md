@@ -48,7 +48,8 @@ no possible meaning is flagged with `??`, and its line is not acted on.
   and in love with each other.
 
 ## What's only tested
-- Keeping the list of mentions, passing it to the proved rule, and turning each line into a deed.
+- Keeping the list of mentions, passing it to the proved rule, and turning each line into a deed
+  and the singer who does it.
 - The rest of what each deed does, such as who comes to love or forgive whom.
 - All that's printed: the performance, the answers to `why`, the state of the stage and the note.
 - The commands and the requests.

@@ -45,6 +45,9 @@ pub fn Reference.resolve(self, mentions: [Candidate], in_line: [Candidate]) -> R
   // Whatever it means was mentioned, and fits.
   claim if result.antecedent is some(at) { at < mentions.size and @fits(mentions[at], in_line) }
 
+  // The claims below depend on this column of the table.
+  claim @says_other == (self is :other_man | :other_one)
+
   // A pronoun takes the latest mention that fits, and has no meaning only if none does.
   claim if not @says_other {
     result.passed_over is none and is_latest_fit(self, mentions, in_line, result.antecedent)
