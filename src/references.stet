@@ -21,6 +21,11 @@ pub table Reference | words: Str      | sought: Sought | says_other: Bool {
   other_one         | "the other one" | :singer        | true
 }
 
+// The claims on `resolve` depend on this column.
+claim every reference: Reference {
+  reference.says_other == (reference is :other_man | :other_one)
+}
+
 // `in_line` holds those who already have a part in the line, so "he stabs him" takes two men.
 pub fn Reference.fits(self, candidate: Candidate, in_line: [Candidate]) -> Bool {
   claim result
@@ -44,9 +49,6 @@ pub data Resolution {
 pub fn Reference.resolve(self, mentions: [Candidate], in_line: [Candidate]) -> Resolution {
   // Whatever it means was mentioned, and fits.
   claim if result.antecedent is some(at) { at < mentions.size and @fits(mentions[at], in_line) }
-
-  // The claims below depend on this column of the table.
-  claim @says_other == (self is :other_man | :other_one)
 
   // A pronoun takes the latest mention that fits, and has no meaning only if none does.
   claim if not @says_other {
