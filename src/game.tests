@@ -49,6 +49,61 @@ test "only the loose pages are listed" {
     """
 }
 
+test "in a line that has a singer, the other one is the latest singer outside it" {
+  expect reply(["g", "h"]) == """
+    Page H: The Baron
+      H1  Orlando steps out of a hedge and lays claim to the dagger.
+      H2  He [Orlando] falls in love with the other one [Marietta], to general
+          alarm.
+
+    Performed: G H. In the orchestra: A B C D E F I.
+    """
+  expect reply(["g h", "stage"]).contains("Orlando loves Marietta")
+  expect reply(["g h", "why h2"]).ends_with("""
+          - "the other one" is Marietta (in G2), the most recently mentioned singer,
+            apart from Orlando (already in this line).
+    """)
+  expect reply(["f h", "why h2"]).contains("\"the other one\" is Tonio (in F3)")
+  expect reply(["f b h d", "why h2"]).contains("\"the other one\" is Lucinda (in B2)")
+  expect reply(["f b h d"]).contains("D1  She [Lucinda] spurns him [Orlando]")
+}
+
+test "the other one is flagged if only its line's singer has been mentioned" {
+  expect reply(["h"]).contains("?? No possible meaning for \"the other one\".")
+  expect reply(["h", "why h2"]).ends_with("""
+          - "the other one" has no possible meaning. No singer has been mentioned,
+            apart from Orlando (already in this line).
+    """)
+}
+
+test "the other one may be a woman, where there's no other man" {
+  expect reply(["f", "a"]).starts_with("""
+    Page A: The Blow
+      A1  The other man [???], pale with jealousy, seizes the dagger.
+            ?? No possible meaning for "the other man". Nobody moves.
+      A2  He [Tonio] stabs the other one [Lucinda] with it [the dagger], in C minor.
+            !! Tonio protests: "But I don't have the dagger!"
+    """)
+}
+
+test "in a line with no singer yet, the other one passes over the latest" {
+  expect reply(["f g i"])
+    .contains("I2  The other one [Marietta] forgives him [Tonio], at considerable length.")
+  expect reply(["f g i", "why i2"]).contains("from Tonio (in I1), whom \"other\" passes over.")
+}
+
+test "a reference with no meaning puts nobody in its line" {
+  expect reply(["g a"]).contains("?? No possible meaning for \"he\" and \"the other one\".")
+  expect reply(["g a", "why a2"]).contains("from Marietta (in G2), whom \"other\" passes over.")
+}
+
+test "a woman in the line changes nothing for the other man" {
+  expect reply(["f b h d", "why d2"]).ends_with("""
+          - "the other man" is Tonio (in B2), the most recently mentioned man, apart
+            from Orlando (in D1), whom "other" passes over.
+    """)
+}
+
 test "why says which mention each reference took, and what it passed by" {
   expect reply(["f b h d a", "why"]) == """
       A1  The other man, pale with jealousy, seizes the dagger.
