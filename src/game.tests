@@ -1,4 +1,5 @@
 import random
+import ./helpers { expect_in_order, flat }
 import ./model { model_of }
 import ./stage { Stage }
 import ./wording
@@ -170,9 +171,6 @@ test "requests are granted by whole performances, and stay granted" {
   expect reply(["fbhieagcd", "again", "fbehidgca"]).contains("Bravissimo!")
 }
 
-// Undoes the wrapping, and the capital letters that begin sentences.
-fn flat(text: Str) -> Text { text.lower_ascii().words().list().join(" ") }
-
 fn facts_of(stage: Stage) -> List<Text> {
   facts = stage.holders.map((prop, holder) => "{holder.title} holds {prop.title}")
     + stage.beloved.map((lover, other) => "{lover.title} loves {other.title}")
@@ -184,15 +182,6 @@ fn facts_of(stage: Stage) -> List<Text> {
     })
 
   facts.sorted()
-}
-
-// Expects each piece after the one before.
-fn expect_in_order(text: Str, pieces: [Text]) {
-  var rest = flat(text)
-  for piece in pieces {
-    expect rest.contains(flat(piece))
-    rest = "{rest.cut_text(flat(piece)).1 else panic("it contains the piece")}"
-  }
 }
 
 fn expect_agreement(pages: [Page]) {

@@ -10,3 +10,15 @@ pub fn order_of(letters: Str) -> RunningOrder {
 }
 
 pub fn performed(letters: Str) -> Performance { perform(order_of(letters)) }
+
+// Undoes the wrapping, and the capital letters that begin sentences.
+pub fn flat(text: Str) -> Text { text.lower_ascii().words().list().join(" ") }
+
+// Expects each piece after the one before.
+pub fn expect_in_order(text: Str, pieces: [Text]) {
+  var rest = flat(text)
+  for piece in pieces {
+    expect rest.contains(flat(piece))
+    rest = "{rest.cut_text(flat(piece)).1 else panic("it contains the piece")}"
+  }
+}

@@ -1,5 +1,6 @@
 // A plain version of the game's rules, written on names. It reads the script as data, and calls
 // none of the program's rules.
+import ./prose { series }
 import ./script { Page }
 
 pub type Verdict = done | protested | flagged
@@ -8,7 +9,7 @@ pub data ModelLine {
   label: Text,
   annotated: Text,  // as in "he [Tonio] sings."
   with_names: Text,
-  reasons: List<Text>,  // how each explanation begins
+  reasons: List<Text>,  // one for each reference
   verdict: Verdict,
 }
 
@@ -41,24 +42,19 @@ fn names_for(phrase: Str) -> List<Text> {
   }
 }
 
-fn Model.read(edit self, label: Str, verb: Str, parts: [(Text, Text)]) {
+pub fn Model.read(edit self, label: Str, verb: Str, parts: [(Text, Text)]) {
   var names = List<Text>(), reasons = List<Text>(), annotated = "", with_names = ""
   for (phrase, prose) in parts {
     var name = phrase
     if names_for(phrase).is_empty() {
       annotated.add(phrase + prose)
     } else {
-      fitting = @recent.filter(((other, _)) => {
-        names_for(phrase).has(other) and not names.has(other) and not parts.any(p => p.0 == other)
-      })
-
-      found = fitting.get(if phrase.contains("other") { 1 } else { 0 })
-      name = found?.0 else "???"
+      var in_line = parts.map(part => part.0).filter(words => names_for(words).is_empty())
+      for earlier in names { in_line.push_unique(earlier) }
+      (meaning, reason) = @resolve(phrase, in_line.filter(other => names_for(phrase).has(other)))
+      name = meaning
       annotated.add("{phrase} [{name}]{prose}")
-      reasons.push(match found {
-        some((_, place)) => "\"{phrase}\" is {name} (in {place})"
-        none => "\"{phrase}\" has no possible meaning"
-      })
+      reasons.push(reason)
     }
 
     with_names.add(name + prose)
@@ -77,6 +73,40 @@ fn Model.read(edit self, label: Str, verb: Str, parts: [(Text, Text)]) {
   }
 
   @lines.push(ModelLine { label, annotated, with_names, reasons, verdict })
+}
+
+// Returns the name that's meant, and why. `in_line` has only those of the phrase's own kind.
+fn Model.resolve(self, phrase: Str, in_line: [Text]) -> (Text, Text) {
+  noun = match phrase {
+    "the other one" => "singer"
+    "she" | "her" => "woman"
+    "it" => "prop"
+    else => "man"
+  }
+
+  heard = @recent.filter(entry => names_for(phrase).has(entry.0))
+  passes_over = phrase.contains("other") and in_line.is_empty()
+  at = if passes_over {
+    1
+  } else {
+    heard.find_where(entry => not in_line.has(entry.0)) else heard.size
+  }
+
+  skipped = heard.first_items(at)
+  excuses = if passes_over {
+    skipped.map(((name, place)) => "{name} (in {place}), whom \"other\" passes over")
+  } else {
+    in_line
+      .filter(name => skipped.any(entry => entry.0 == name))
+      .map(name => "{name} (already in this line)")
+  }
+
+  apart = if excuses.is_empty() { "" } else { ", apart from {series(excuses)}" }
+  match heard.get(at) {
+    some((name, place)) =>
+      (name, "\"{phrase}\" is {name} (in {place}), the most recently mentioned {noun}{apart}.")
+    none => ("???", "\"{phrase}\" has no possible meaning. No {noun} has been mentioned{apart}.")
+  }
 }
 
 // Returns false if it's impossible.

@@ -1,5 +1,5 @@
 // Reads the pages aloud in their running order, and has the singers act on each line.
-import ./cast { Candidate }
+import ./cast { Candidate, Singer }
 import ./lines { Line, Phrase }
 import ./references { Reference }
 import ./running_order { RunningOrder }
@@ -90,8 +90,21 @@ fn perform_line(line: Line, place: Place, edit mentions: List<Mention>, edit sta
 
 // Whatever the narrator says is a mention, by name or not, even if the line comes to nothing.
 fn read_aloud(line: Line, place: Place, edit mentions: List<Mention>) -> List<Reading> {
+  claim every at, reading in result {
+    not is_wrongly_flagged(reading, line, result[..at], old mentions)
+  }
+
   var in_line = line.named(), readings = List<Reading>()
   for part in line.parts {
+    invariant every candidate: Candidate {
+      in_line.has(candidate) == is_in_line(candidate, line, readings)
+    }
+
+    invariant every mention in old mentions { mentions.has(mention) }
+    invariant every at, done in readings {
+      not is_wrongly_flagged(done, line, readings[..at], old mentions)
+    }
+
     reading = read_phrase(part.phrase, mentions, in_line)
     if reading.meaning() is some(candidate) {
       in_line.push_unique(candidate)
@@ -102,6 +115,29 @@ fn read_aloud(line: Line, place: Place, edit mentions: List<Mention>) -> List<Re
   }
 
   readings
+}
+
+// "The other one" was given no meaning, though its line already had a singer, and a singer outside
+// the line had been heard of.
+spec fn is_wrongly_flagged(
+  reading: Reading,
+  line: Line,
+  earlier: [Reading],
+  heard: [Mention],
+) -> Bool {
+  reading is :reference(binding)
+    and binding.reference is :other_one
+    and binding.antecedent is none
+    and (any singer: Singer { is_in_line(:singer(singer), line, earlier) })
+    and any mention in heard {
+      mention.candidate is :singer(_) and not is_in_line(mention.candidate, line, earlier)
+    }
+}
+
+// It's named anywhere in the line, or was meant by an earlier phrase.
+spec fn is_in_line(candidate: Candidate, line: Line, earlier: [Reading]) -> Bool {
+  (any part in line.parts { part.phrase == :name(candidate) })
+    or any reading in earlier { reading.meaning() == candidate }
 }
 
 fn read_phrase(phrase: Phrase, mentions: [Mention], in_line: [Candidate]) -> Reading {

@@ -1,4 +1,7 @@
-import ./helpers { performed }
+import ./explanation
+import ./helpers { expect_in_order, performed }
+import ./lines { Part }
+import ./model { Model }
 
 fn meanings(letters: Str) -> List<Text> {
   scene = performed(letters).scenes.last() else panic("no pages")
@@ -28,4 +31,37 @@ test "a protested line changes nothing, and the performance goes on" {
 
 test "there's an order in which every line can be performed" {
   expect performed("fbhdagcie").beats().all(beat => beat.outcome is some(:done(_)))
+}
+
+// Nobody plays two parts in a line, so a name that comes again is left out.
+fn line_of(phrases: [Phrase]) -> Line {
+  var parts = List<Part>()
+  for phrase in phrases {
+    part = Part { phrase, prose: " " }
+    if phrase is :reference(_) or not parts.has(part) { parts.push(part) }
+  }
+
+  Line { verb: :sings, parts }
+}
+
+// The script has few shapes of line. None has a name after "the other one", for example.
+test "in any line, each reference has the model's meaning and the model's reason" (
+  script: List<(Phrase, List<Phrase>)>,
+) {
+  var mentions = List<Mention>(), model = Model {}
+  for at, (first, rest) in script {
+    line = line_of([first] + rest)
+    place = Place { page: :a, line_number: at + 1 }
+    readings = read_aloud(line, place, edit mentions)
+    model.read(
+      place.label(),
+      "sings",
+      line.parts.map(part => ("{part.phrase.words()}", part.prose)),
+    )
+
+    expected = model.lines[at]
+    expect readings.map(r => "{r.meaning()?.title() else "???"} ").join("") == expected.with_names
+    beat = Beat { place, line, readings, outcome: none }
+    expect_in_order(explanation.explain(beat).join("\n"), expected.reasons)
+  }
 }

@@ -21,7 +21,6 @@ pub table Reference | words: Str      | sought: Sought | says_other: Bool {
   other_one         | "the other one" | :singer        | true
 }
 
-// The claims on `resolve` depend on this column.
 claim every reference: Reference {
   reference.says_other == (reference is :other_man | :other_one)
 }
@@ -50,13 +49,14 @@ pub fn Reference.resolve(self, mentions: [Candidate], in_line: [Candidate]) -> R
   // Whatever it means was mentioned, and fits.
   claim if result.antecedent is some(at) { at < mentions.size and @fits(mentions[at], in_line) }
 
-  // A pronoun takes the latest mention that fits, and has no meaning only if none does.
-  claim if not @says_other {
+  // A pronoun takes the latest mention that fits, and has no meaning only if none does. So does
+  // "the other", if its line has somebody for it to be other than.
+  claim if not must_pass_over(self, in_line) {
     result.passed_over is none and is_latest_fit(self, mentions, in_line, result.antecedent)
   }
 
-  // "The other" passes over that one, and takes the latest that fits and is somebody else.
-  claim if @says_other {
+  // Otherwise it passes over that one, and takes the latest that fits and is somebody else.
+  claim if must_pass_over(self, in_line) {
     is_latest_fit(self, mentions, in_line, result.passed_over) and match result.passed_over {
       some(at) => is_latest_fit(self, mentions, in_line + [mentions[at]], result.antecedent)
       none => result.antecedent is none
@@ -72,6 +72,14 @@ pub fn Reference.resolve(self, mentions: [Candidate], in_line: [Candidate]) -> R
 
 fn Reference.find_latest_fit(self, mentions: [Candidate], excluded: [Candidate]) -> Size? {
   mentions.find_last_where(candidate => @fits(candidate, excluded))
+}
+
+spec fn must_pass_over(reference: Reference, in_line: [Candidate]) -> Bool {
+  match reference {
+    :other_one => every candidate in in_line { candidate is not :singer(_) }
+    :other_man => every candidate in in_line { candidate is not :singer(:orlando | :tonio) }
+    else => false
+  }
 }
 
 spec fn is_latest_fit(
