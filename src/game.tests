@@ -108,13 +108,12 @@ test "a woman in the line changes nothing for the other man" {
 test "why says which mention each reference took, and what it passed by" {
   expect reply(["f b h d a", "why"]) == """
       A1  The other man, pale with jealousy, seizes the dagger.
-          - "the other man" is Tonio (in D1), the most recently mentioned man, apart
-            from Orlando (in D2), whom "other" passes over.
+          - "the other man" is Orlando (in D1), the most recently mentioned man,
+            apart from Tonio (in D2), whom "other" passes over.
       A2  He stabs the other one with it, in C minor.
-          - "he" is Tonio (in A1), the most recently mentioned man.
-          - "the other one" is Lucinda (in D2), the most recently mentioned singer,
-            apart from Tonio (already in this line) and Orlando (in D2), whom
-            "other" passes over.
+          - "he" is Orlando (in A1), the most recently mentioned man.
+          - "the other one" is Tonio (in D2), the most recently mentioned singer,
+            apart from Orlando (already in this line).
           - "it" is the dagger (in A1), the most recently mentioned prop.
     """
 }
@@ -142,16 +141,16 @@ test "stage shows who holds, loves and has forgiven what" {
       - Nobody holds the ring, the dagger or the elixir.
     Mentioned, latest first: nothing yet.
     """)
-  expect reply(["f b h d a g c i e", "stage"]) == """
-      - Lucinda is dead, loves Orlando and holds the ring. Lucinda has not forgiven
+  expect reply(["f b h a g c i e d", "stage"]) == """
+      - Lucinda is dead, loves Tonio and holds the ring. Lucinda has not forgiven
         Tonio for the stabbing.
-      - Marietta is married to Orlando and loves Orlando. Marietta has forgiven
+      - Marietta is married to Orlando and loves Tonio. Marietta has forgiven
         Orlando for the theft of the elixir.
       - Orlando is married to Marietta, loves Marietta and holds the elixir. Orlando
-        has not forgiven Tonio for the theft of the dagger.
-      - Tonio loves Marietta and holds the dagger. Tonio has not forgiven Lucinda
-        for the spurning.
-    Mentioned, latest first: Marietta, Orlando, the elixir, Tonio, the dagger,
+        has not forgiven Tonio for the theft of the dagger. Orlando has not forgiven
+        Marietta for the spurning.
+      - Tonio loves Marietta and holds the dagger.
+    Mentioned, latest first: Tonio, Marietta, Orlando, the elixir, the dagger,
     Lucinda, the ring.
     """
 }
@@ -168,7 +167,7 @@ test "requests are granted by whole performances, and stay granted" {
     .contains("  [x] The priest wants a wedding.\nRequests granted: 1 of 7")
   expect not reply(["acdifbegh", "undo", "h"]).contains("[x]")
   expect reply(["acdifbegh", "again", "requests"]).count("[x]") == 1
-  expect reply(["fbhieagcd", "again", "fbehidgca"]).contains("Bravissimo!")
+  expect reply(["fbihedagc", "again", "fhibgceda"]).contains("Bravissimo!")
 }
 
 fn facts_of(stage: Stage) -> List<Text> {
@@ -233,8 +232,8 @@ fn flawless_orders(start: [Page]) -> List<List<Page>> {
 }
 
 // Random orders are almost never flawless, so these are searched for.
-test "a hundred orders are flawless, and the game agrees with the model on each" {
+test "forty-one orders are flawless, and the game agrees with the model on each" {
   orders = flawless_orders([])
-  expect orders.size == 100
+  expect orders.size == 41
   for pages in orders { expect_agreement(pages) }
 }

@@ -30,7 +30,7 @@ test "a protested line changes nothing, and the performance goes on" {
 }
 
 test "there's an order in which every line can be performed" {
-  expect performed("fbhdagcie").beats().all(beat => beat.outcome is some(:done(_)))
+  expect performed("fbhagcied").beats().all(beat => beat.outcome is some(:done(_)))
 }
 
 // Nobody plays two parts in a line, so a name that comes again is left out.

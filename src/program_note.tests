@@ -3,24 +3,23 @@ import ./helpers { performed }
 fn note(letters: Str) -> Text { write(performed(letters)).join("\n") }
 
 test "a note tells what happened, and apologizes for the rest" {
-  expect note("abcdefghi") == """
+  expect note("abcdeghif") == """
     PROGRAM NOTE
     Much Ado in a Light Breeze
-    A misunderstanding in three acts, from pages A B C D E F G H I
+    A misunderstanding in three acts, from pages A B C D E G H I F
 
     Act I. Nothing happens, at length.
 
-    Act II. Tonio sings for eleven minutes under the wrong balcony. Lucinda falls in
-    love with Tonio at the first high note. Tonio pockets the ring while taking a
-    bow.
+    Act II. Marietta arrives by donkey and snatches up the elixir.
 
-    Act III. Marietta arrives by donkey and snatches up the elixir. Marietta falls
-    in love with Tonio, against medical advice. Orlando steps out of a hedge and
-    lays claim to the dagger. Orlando falls in love with Marietta, to general alarm.
+    Act III. Orlando steps out of a hedge and lays claim to the dagger. Orlando
+    falls in love with Marietta, to general alarm. Tonio sings for eleven minutes
+    under the wrong balcony. Lucinda falls in love with Tonio at the first high
+    note. Tonio pockets the ring while taking a bow.
 
     As the curtain falls:
       - Lucinda loves Tonio.
-      - Marietta loves Tonio and holds the elixir.
+      - Marietta loves nobody and holds the elixir.
       - Orlando loves Marietta and holds the dagger.
       - Tonio loves nobody and holds the ring.
 
@@ -29,13 +28,14 @@ test "a note tells what happened, and apologizes for the rest" {
         am already holding the dagger!"
       - "Marietta forgives Orlando, at considerable length." Marietta protests:
         "Forgive Orlando? Whatever for?"
-      - A1, A2, B1, B2, C1, C2, D1, D2, E1 and E2, where the narrator made no sense.
+      - A1, A2, B1, B2, C1, C2, D1, D2, E1, E2 and G2, where the narrator made no
+        sense.
     """
 }
 
 test "the title comes from the ending, and a flawless performance needs no apology" {
-  text = note("fbhdagcie")
+  text = note("fbhagcied")
   expect text.contains("The Marriage of Marietta and Orlando, or The Death of Lucinda\nA melodrama")
-  expect text.contains("Lucinda dies, eventually.")
+  expect text.contains("Lucinda dies,\neventually.")
   expect not text.contains("regrets")
 }

@@ -41,7 +41,7 @@ pub fn Reference.fits(self, candidate: Candidate, in_line: [Candidate]) -> Bool 
 // Both are positions in the list of mentions.
 pub data Resolution {
   antecedent: Size?,   // This is none if the reference has no possible meaning.
-  passed_over: Size?,  // The latest mention that fits, if the reference asks for the other one.
+  passed_over: Size?,  // The latest mention that fits, if "other" passed over it.
 }
 
 // `mentions` lists everything that has been mentioned, oldest first, with repeats.
@@ -64,7 +64,8 @@ pub fn Reference.resolve(self, mentions: [Candidate], in_line: [Candidate]) -> R
   }
 
   latest = @find_latest_fit(mentions, in_line)
-  if not @says_other { return Resolution { antecedent: latest, passed_over: none } }
+  passes_over = @says_other and not in_line.any(candidate => @sought.includes(candidate.kind()))
+  if not passes_over { return Resolution { antecedent: latest, passed_over: none } }
 
   at = latest else return Resolution { antecedent: none, passed_over: none }
   Resolution { antecedent: @find_latest_fit(mentions, in_line + [mentions[at]]), passed_over: at }

@@ -24,9 +24,18 @@ test "nobody plays two parts in one line" {
 test "the other one passes over the latest singer, however often that one was mentioned" {
   mentions = [orlando, lucinda, tonio, ring, tonio]
   expect meaning(:other_one, mentions, []) == lucinda
-  expect meaning(:other_one, mentions, [lucinda]) == orlando
+  expect meaning(:other_one, mentions, [ring]) == lucinda
   expect meaning(:other_man, mentions, []) == orlando
   expect Reference.other_man.resolve(mentions, []).passed_over == 4
+}
+
+test "the other passes over nobody, if its line has somebody of its kind" {
+  mentions = [orlando, lucinda, tonio, ring, tonio]
+  expect meaning(:other_one, mentions, [lucinda]) == tonio
+  expect meaning(:other_one, mentions, [marietta]) == tonio  // She's named later in the line.
+  expect meaning(:other_man, mentions, [orlando]) == tonio
+  expect meaning(:other_man, mentions, [tonio]) == orlando
+  expect meaning(:other_man, mentions, [lucinda]) == orlando  // A woman doesn't count.
 }
 
 test "a reference with no candidate has no meaning" {

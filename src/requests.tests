@@ -7,8 +7,8 @@ fn granted(letters: Str) -> List<Request> {
 test "every request can be granted, and none is granted for nothing" {
   expect granted("abcdefghi") == []
   expect granted("acdifbegh") == [:priest]
-  expect granted("fbhdagcie") == [:priest, :prompter, :conductor]
-  expect granted("fbehidgca") == [:priest, :prompter, :conductor, :critic]
-  expect granted("fbehdagci") == [:priest, :prompter, :conductor]  // Lucinda is wed, but dead.
-  expect granted("fbhieagcd") == [:priest, :prompter, :doctor, :conductor, :children, :mother]
+  expect granted("fbhagcied") == [:priest, :prompter, :conductor]
+  expect granted("fhibgceda") == [:priest, :prompter, :conductor, :critic]
+  expect granted("fbehagcdi") == [:priest, :prompter, :conductor]  // Lucinda is wed, but dead.
+  expect granted("fbihedagc") == [:priest, :prompter, :doctor, :conductor, :children, :mother]
 }

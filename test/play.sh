@@ -6,7 +6,7 @@ expect_text() {
   grep -qF -- "$1" out || { echo "expected '$1', but got: $(tail -n 20 out)"; exit 1; }
 }
 
-printf 'f g b\nwhy b2\nundo\nundo\nb h d a g c i e\nquit\nagain\n' | "$PROGRAM" > out
+printf 'f g b\nwhy b2\nundo\nundo\nb h a g c i e d\nquit\nagain\n' | "$PROGRAM" > out
 expect_text 'Tonio protests: "But I don'"'"'t have the elixir!"'
 expect_text '"it" is the elixir (in G1), the most recently mentioned prop.'
 expect_text 'The Marriage of Marietta and Orlando, or The Death of Lucinda'
