@@ -22,7 +22,9 @@ const help = """
     help, quit
 
   A pronoun takes the most recently mentioned man, woman or prop that isn't
-  already in its line. "The other" passes over that one, and takes the one before.
+  already in its line. "The other one" takes the latest singer who isn't in its
+  line. If the line has no singer yet, it passes over the latest singer, and takes
+  the one before. "The other man" does the same, counting men alone.
   """
 
 const nothing_performed = "No page has been handed back yet."

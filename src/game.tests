@@ -105,6 +105,15 @@ test "a woman in the line changes nothing for the other man" {
     """)
 }
 
+test "the help gives the rule for the other one" {
+  expect_in_order(reply(["help"]), [
+    "\"The other one\" takes the latest singer who isn't in its line.",
+    "If the line has no singer yet, it passes over the latest singer",
+    "\"The other man\" does the same, counting men alone.",
+  ])
+  expect reply(["help"]).lines().all(row => row.size <= 80)
+}
+
 test "why says which mention each reference took, and what it passed by" {
   expect reply(["f b h d a", "why"]) == """
       A1  The other man, pale with jealousy, seizes the dagger.
