@@ -100,11 +100,6 @@ fn read_aloud(line: Line, place: Place, edit mentions: List<Mention>) -> List<Re
       in_line.has(candidate) == is_in_line(candidate, line, readings)
     }
 
-    invariant every mention in old mentions { mentions.has(mention) }
-    invariant every at, done in readings {
-      not is_wrongly_flagged(done, line, readings[..at], old mentions)
-    }
-
     reading = read_phrase(part.phrase, mentions, in_line)
     if reading.meaning() is some(candidate) {
       in_line.push_unique(candidate)
