@@ -33,10 +33,10 @@ After `f`, page B has Tonio give the ring to Lucinda. But type `f g b`, and it g
 A pronoun takes the most recently mentioned man, woman or prop that isn't already in its line. A
 reference with no possible meaning is flagged with `??`, and its line is not acted on.
 
-Where a line already has a singer, "the other one" takes the most recently mentioned singer who isn't
-in the line. Where it has none yet, it passes over the latest singer, and takes the one before. "The
-other man" does the same, counting men alone. A singer is already in a line if named anywhere in it,
-or meant by an earlier reference in it.
+Where a line already has a singer, "the other one" takes the most recently mentioned singer who
+isn't in the line. Where it has none yet, it passes over the latest singer, and takes the one
+before. "The other man" does the same, counting men alone. A singer is already in a line if named
+anywhere in it, or meant by an earlier reference in it.
 
 ## What's proved
 - No page is in the running order twice, and the order counts as complete just when each page is in
@@ -63,5 +63,5 @@ or meant by an earlier reference in it.
 
 Random orders, and all of the flawless ones, are compared with a plain model of the rules. That
 includes each reason that `why` gives, which is also compared on made-up lines. Every one of the
-362,880 orders is played through the built program, and has to end in a note whose plot
-has no pronouns.
+362,880 orders is played through the built program, and has to end in a note whose plot has no
+pronouns.
