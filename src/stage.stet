@@ -68,6 +68,9 @@ pub fn Stage.act(edit self, deed: Deed) -> Outcome {
   claim (result is :done(_)) == is_possible(old self, deed)
   claim if result is :protested(_) { identical(self, old self) }
 
+  // A deed that's done has its effect, and no other.
+  claim if result is :done(_) { has_effect(old self, deed, self) }
+
   // The dead change nothing.
   claim if (old @dead).has(deed.actor()) { identical(self, old self) }
 
@@ -79,6 +82,16 @@ pub fn Stage.act(edit self, deed: Deed) -> Outcome {
         and (old @holders).get(:dagger) == killer
     }
   }
+
+  // No wrong is forgotten, a pardon is never taken back, and only the victim can give one.
+  claim @wrongs.size >= (old @wrongs).size and every at, wrong in old @wrongs {
+    @wrongs[at] == wrong
+      or (deed == :forgives(wrong.victim, wrong.culprit)
+        and @wrongs[at] == Wrong { ..wrong, is_forgiven: true })
+  }
+
+  // Nothing ends a marriage.
+  claim every singer, spouse in old @spouses { @spouses.get(singer) == spouse }
 
   // A prop moves only to someone who takes it, or who is given it by its holder.
   claim every prop: Prop {
@@ -122,6 +135,72 @@ spec fn is_possible(stage: Stage, deed: Deed) -> Bool {
         and stage.beloved.get(first) == second
         and stage.beloved.get(second) == first
     })
+}
+
+// All of the stage after a deed that was possible.
+spec fn has_effect(before: Stage, deed: Deed, after: Stage) -> Bool {
+  (every prop: Prop { after.holders.get(prop) == holder_after(before, deed, prop) })
+    and (every singer: Singer {
+      after.beloved.get(singer) == beloved_after(before, deed, singer)
+    })
+    and (every singer: Singer {
+      after.spouses.get(singer) == spouse_after(before, deed, singer)
+    })
+    and (every singer: Singer {
+      after.dead.has(singer) == is_dead_after(before, deed, singer)
+    })
+    and after.wrongs == wrongs_after(before, deed)
+}
+
+spec fn holder_after(stage: Stage, deed: Deed, prop: Prop) -> Singer? {
+  match deed {
+    :takes(taker, taken) if taken == prop => taker
+    :gives(_, receiver, gift) if gift == prop => receiver
+    else => stage.holders.get(prop)
+  }
+}
+
+spec fn beloved_after(stage: Stage, deed: Deed, singer: Singer) -> Singer? {
+  match deed {
+    :loves(lover, other) if lover == singer => other
+    :doses(doser, drinker, _) if drinker == singer and not stage.dead.has(singer) => doser
+    :spurns(spurner, suitor) if spurner == singer and stage.beloved.get(singer) == suitor => none
+    else => stage.beloved.get(singer)
+  }
+}
+
+spec fn spouse_after(stage: Stage, deed: Deed, singer: Singer) -> Singer? {
+  match deed {
+    :marries(first, second) if first == singer => second
+    :marries(first, second) if second == singer => first
+    else => stage.spouses.get(singer)
+  }
+}
+
+spec fn is_dead_after(stage: Stage, deed: Deed, singer: Singer) -> Bool {
+  match deed {
+    :stabs(_, victim, _) if victim == singer => true
+    :doses(_, drinker, _) if drinker == singer => false
+    else => stage.dead.has(singer)
+  }
+}
+
+spec fn wrongs_after(stage: Stage, deed: Deed) -> [Wrong] {
+  match deed {
+    :takes(culprit, prop) if stage.holders.get(prop) is some(victim) =>
+      stage.wrongs + [Wrong { culprit, victim, offense: :theft(prop) }]
+    :spurns(culprit, victim) => stage.wrongs + [Wrong { culprit, victim, offense: :spurning }]
+    :stabs(culprit, victim, _) => stage.wrongs + [Wrong { culprit, victim, offense: :stabbing }]
+    :forgives(victim, culprit) => after_pardon(stage.wrongs, victim, culprit)
+    else => stage.wrongs
+  }
+}
+
+spec fn after_pardon(wrongs: [Wrong], victim: Singer, culprit: Singer) -> [Wrong] {
+  wrongs.map(wrong => {
+    is_covered = wrong.victim == victim and wrong.culprit == culprit
+    Wrong { ..wrong, is_forgiven: wrong.is_forgiven or is_covered }
+  })
 }
 
 fn Stage.protest(self, deed: Deed) -> Protest? {
@@ -222,6 +301,8 @@ fn Stage.carry_out(edit self, deed: Deed) -> Consequence? {
 
 // Returns what was forgiven.
 fn forgive(edit wrongs: [Wrong], victim: Singer, culprit: Singer) -> List<Offense> {
+  claim wrongs == after_pardon(old wrongs, victim, culprit)
+
   var offenses = List<Offense>()
   for edit wrong in wrongs {
     if wrong.is_grudge(victim, culprit) {
