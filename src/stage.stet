@@ -71,6 +71,10 @@ pub fn Stage.act(edit self, deed: Deed) -> Outcome {
   // A deed that's done has its effect, and no other.
   claim if result is :done(_) { has_effect(old self, deed, self) }
 
+  // A protest is a true objection to this deed, and a remark says what really followed from it.
+  claim if result is :protested(protest) { is_grounded(protest, old self, deed) }
+  claim if result is :done(remark) { is_true_remark(remark, old self, deed, self) }
+
   // The dead change nothing.
   claim if (old @dead).has(deed.actor()) { identical(self, old self) }
 
@@ -135,6 +139,73 @@ spec fn is_possible(stage: Stage, deed: Deed) -> Bool {
         and stage.beloved.get(first) == second
         and stage.beloved.get(second) == first
     })
+}
+
+// The complaint is true of the singer who makes it, and is a reason that this deed can't be done.
+spec fn is_grounded(protest: Protest, stage: Stage, deed: Deed) -> Bool {
+  singer = protest.singer
+  is_actor = singer == deed.actor()
+  match protest.complaint {
+    :is_dead => stage.dead.has(singer) and match deed {
+      :sings(_) => false
+      :gives(_, other, _) | :stabs(_, other, _) => is_actor or singer == other
+      :spurns(_, other) | :marries(_, other) => is_actor or singer == other
+      else => is_actor
+    }
+    :already_holds(prop) => deed == :takes(singer, prop) and stage.holders.get(prop) == singer
+    :does_not_hold(prop) => is_actor
+      and deed is :gives(_, _, used) | :stabs(_, _, used) | :doses(_, _, used)
+      and used == prop
+      and stage.holders.get(prop) != singer
+    :is_not_a_weapon(prop) =>
+      is_actor and deed is :stabs(_, _, used) and used == prop and prop != :dagger
+    :is_not_a_potion(prop) =>
+      is_actor and deed is :doses(_, _, used) and used == prop and prop != :elixir
+    :does_not_love(other) => stage.beloved.get(singer) != other
+      and (deed == :spurns(other, singer)
+        or deed == :marries(singer, other)
+        or deed == :marries(other, singer))
+    :has_nothing_to_forgive(culprit) =>
+      deed == :forgives(singer, culprit) and grudges(stage.wrongs, singer, culprit).size == 0
+    :is_married => stage.spouses.has(singer)
+      and deed is :marries(first, second)
+      and (singer == first or singer == second)
+  }
+}
+
+// There's no remark only if nobody was robbed, killed, revived, dosed or forgiven, and no love
+// ended or was declared again.
+spec fn is_true_remark(remark: Consequence?, before: Stage, deed: Deed, after: Stage) -> Bool {
+  match remark {
+    some(:robbed(victim, prop)) => deed == :takes(deed.actor(), prop)
+      and before.holders.get(prop) == victim
+      and after.holders.get(prop) != victim
+    some(:forsakes(lover, former)) => deed is :loves(_, _) | :spurns(_, _)
+      and before.beloved.get(lover) == former
+      and after.beloved.get(lover) != former
+    some(:loves_again(lover)) =>
+      deed is :loves(actor, other) and actor == lover and before.beloved.get(lover) == other
+    some(:dies(victim)) => not before.dead.has(victim) and after.dead.has(victim)
+    some(:revives(drinker)) => before.dead.has(drinker) and not after.dead.has(drinker)
+    some(:enchanted(drinker, doser)) =>
+      deed == :doses(doser, drinker, :elixir) and not before.dead.has(drinker)
+    some(:pardoned(offenses)) =>
+      deed is :forgives(victim, culprit) and offenses == grudges(before.wrongs, victim, culprit)
+    none => match deed {
+      :sings(_) | :gives(_, _, _) | :marries(_, _) => true
+      :takes(_, prop) => not before.holders.has(prop)
+      :loves(lover, _) => not before.beloved.has(lover)
+      :spurns(spurner, _) => after.beloved.get(spurner) == before.beloved.get(spurner)
+      :stabs(_, _, _) | :doses(_, _, _) | :forgives(_, _) => false
+    }
+  }
+}
+
+// What the victim has yet to forgive the culprit for, oldest first.
+spec fn grudges(wrongs: [Wrong], victim: Singer, culprit: Singer) -> [Offense] {
+  wrongs
+    .filter(wrong => wrong.victim == victim and wrong.culprit == culprit and not wrong.is_forgiven)
+    .map(wrong => wrong.offense)
 }
 
 // All of the stage after a deed that was possible.
@@ -302,6 +373,7 @@ fn Stage.carry_out(edit self, deed: Deed) -> Consequence? {
 // Returns what was forgiven.
 fn forgive(edit wrongs: [Wrong], victim: Singer, culprit: Singer) -> List<Offense> {
   claim wrongs == after_pardon(old wrongs, victim, culprit)
+  claim result == grudges(old wrongs, victim, culprit)
 
   var offenses = List<Offense>()
   for edit wrong in wrongs {
