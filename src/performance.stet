@@ -1,7 +1,9 @@
 // Reads the pages aloud in their running order, and has the singers act on each line.
+part performance_rules
+
 import ./cast { Candidate, Singer }
 import ./lines { Line, Phrase }
-import ./references { Reference }
+import ./references { Reference, can_mean, must_pass_over }
 import ./running_order { RunningOrder }
 import ./script { Page }
 import ./stage { Outcome, Stage }
@@ -90,14 +92,34 @@ fn perform_line(line: Line, place: Place, edit mentions: List<Mention>, edit sta
 
 // Whatever the narrator says is a mention, by name or not, even if the line comes to nothing.
 fn read_aloud(line: Line, place: Place, edit mentions: List<Mention>) -> List<Reading> {
+  claim mentions == old mentions + said(result, place)
+  claim is_read_right(line, place, result, old mentions)
   claim every at, reading in result {
     not is_wrongly_flagged(reading, line, result[..at], old mentions)
   }
 
+  // No reference gives anybody a second part in the line.
+  claim has_no_doubling(result)
+
   var in_line = line.named(), readings = List<Reading>()
-  for part in line.parts {
-    invariant every candidate: Candidate {
-      in_line.has(candidate) == is_in_line(candidate, line, readings)
+  for done, part in line.parts {
+    invariant readings.size == done
+    invariant mentions == old mentions + said(readings, place)
+    invariant in_line == cast_of(line, readings)
+    invariant has_no_doubling(readings)
+    invariant every reading in readings {
+      if reading.meaning() is some(candidate) {
+        in_line.has(candidate) and (reading is :name(_) or not cast_of(line, []).has(candidate))
+      }
+    }
+
+    invariant every at, reading in readings {
+      is_reading_of(
+        line.parts[at].phrase,
+        reading,
+        old mentions + said(readings[..at], place),
+        cast_of(line, readings[..at]),
+      )
     }
 
     reading = read_phrase(part.phrase, mentions, in_line)
@@ -112,30 +134,9 @@ fn read_aloud(line: Line, place: Place, edit mentions: List<Mention>) -> List<Re
   readings
 }
 
-// "The other one" was given no meaning, though its line already had a singer, and a singer outside
-// the line had been heard of.
-spec fn is_wrongly_flagged(
-  reading: Reading,
-  line: Line,
-  earlier: [Reading],
-  heard: [Mention],
-) -> Bool {
-  reading is :reference(binding)
-    and binding.reference is :other_one
-    and binding.antecedent is none
-    and (any singer: Singer { is_in_line(:singer(singer), line, earlier) })
-    and any mention in heard {
-      mention.candidate is :singer(_) and not is_in_line(mention.candidate, line, earlier)
-    }
-}
-
-// It's named anywhere in the line, or was meant by an earlier phrase.
-spec fn is_in_line(candidate: Candidate, line: Line, earlier: [Reading]) -> Bool {
-  (any part in line.parts { part.phrase == :name(candidate) })
-    or any reading in earlier { reading.meaning() == candidate }
-}
-
 fn read_phrase(phrase: Phrase, mentions: [Mention], in_line: [Candidate]) -> Reading {
+  claim is_reading_of(phrase, result, mentions, in_line)
+
   match phrase {
     :name(candidate) => :name(candidate)
     :reference(reference) => :reference(bind(reference, mentions, in_line))
@@ -143,6 +144,11 @@ fn read_phrase(phrase: Phrase, mentions: [Mention], in_line: [Candidate]) -> Rea
 }
 
 fn bind(reference: Reference, mentions: [Mention], in_line: [Candidate]) -> Binding {
+  claim result.reference == reference
+  claim takes_the_latest(result, mentions, in_line)
+  claim has_true_excuses(result, mentions, in_line)
+  claim (result.antecedent is none) == not has_possible_meaning(reference, mentions, in_line)
+
   candidates = mentions.map(mention => mention.candidate)
   resolution = reference.resolve(candidates, in_line)
   more_recent = candidates[(resolution.antecedent else 0)..]

@@ -75,7 +75,7 @@ fn Reference.find_latest_fit(self, mentions: [Candidate], excluded: [Candidate])
   mentions.find_last_where(candidate => @fits(candidate, excluded))
 }
 
-spec fn must_pass_over(reference: Reference, in_line: [Candidate]) -> Bool {
+pub spec fn must_pass_over(reference: Reference, in_line: [Candidate]) -> Bool {
   match reference {
     :other_one => every candidate in in_line { candidate is not :singer(_) }
     :other_man => every candidate in in_line { candidate is not :singer(:orlando | :tonio) }
@@ -99,6 +99,6 @@ spec fn is_latest_fit(
   }
 }
 
-spec fn can_mean(reference: Reference, candidate: Candidate, excluded: [Candidate]) -> Bool {
+pub spec fn can_mean(reference: Reference, candidate: Candidate, excluded: [Candidate]) -> Bool {
   reference.fits(candidate, []) and not excluded.has(candidate)
 }
