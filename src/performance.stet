@@ -2,11 +2,11 @@
 part performance_rules
 
 import ./cast { Candidate, Singer }
-import ./lines { Line, Phrase }
+import ./lines { Line, Phrase, is_called_for }
 import ./references { Reference, can_mean, must_pass_over }
 import ./running_order { RunningOrder }
 import ./script { Page }
-import ./stage { Outcome, Stage }
+import ./stage { Deed, Outcome, Stage, is_bare, is_outcome_of }
 
 pub data Place { page: Page, line_number: Int }
 
@@ -54,11 +54,30 @@ pub type Performance {
 // Nothing is kept from one performance to the next, so every reference is resolved afresh.
 pub fn perform(order: RunningOrder) -> Performance {
   claim result.scenes.map(scene => scene.page) == order.pages
+  claim every scene in result.scenes {
+    scene.beats.size == scene.page.lines().size and starts_page(scene.beats, scene.page)
+  }
+
+  // The mentions are just what the narrator has said, in order. Each line was read in the light of
+  // those before it, and acted on the stage that the lines before it had left.
+  spec all_beats = beats_of(result.scenes)
+  claim result.mentions == said_in(all_beats)
+  claim is_all_read_right(all_beats)
+  claim leads_to(all_beats, result.stage)
 
   var scenes = List<Scene>(), mentions = List<Mention>(), stage = Stage.new()
   for page in order.pages {
+    invariant mentions == said_in(beats_of(scenes))
+    invariant is_all_read_right(beats_of(scenes))
+    invariant leads_to(beats_of(scenes), stage)
+
     var beats = List<Beat>()
     for at, line in page.lines() {
+      invariant beats.size == at and starts_page(beats, page)
+      invariant mentions == said_in(beats_of(scenes) + beats)
+      invariant is_all_read_right(beats_of(scenes) + beats)
+      invariant leads_to(beats_of(scenes) + beats, stage)
+
       beats.push(perform_line(line, Place { page, line_number: at + 1 }, edit mentions, edit stage))
     }
 
@@ -78,6 +97,10 @@ pub fn Performance.by_recency(self) -> List<Candidate> {
 }
 
 fn perform_line(line: Line, place: Place, edit mentions: List<Mention>, edit stage: Stage) -> Beat {
+  claim result.line == line and result.place == place
+  claim mentions == old mentions + said(result.readings, place)
+  claim is_read_right(line, place, result.readings, old mentions)
+  claim is_acted_right(result, old stage, stage)
   claim result.is_flagged() == result.readings.any(reading => reading.meaning() is none)
   claim if result.is_flagged() or result.is_protested() { identical(stage, old stage) }
 

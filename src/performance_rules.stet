@@ -1,6 +1,46 @@
 // The terms in which a performance's claims are stated. None of this runs.
 part of performance
 
+pub spec fn beats_of(scenes: [Scene]) -> [Beat] { scenes.flat_map(scene => scene.beats) }
+
+// These are the first lines of the page, in order and rightly numbered.
+spec fn starts_page(beats: [Beat], page: Page) -> Bool {
+  beats.size <= page.lines().size and every at, beat in beats {
+    beat.line == page.lines()[at] and beat.place.page == page and beat.place.line_number == at + 1
+  }
+}
+
+spec fn is_all_read_right(beats: [Beat]) -> Bool {
+  every at, beat in beats {
+    is_read_right(beat.line, beat.place, beat.readings, said_in(beats[..at]))
+  }
+}
+
+// Acting the lines one after another, from a bare stage, gives their outcomes and then this stage.
+spec fn leads_to(beats: [Beat], stage: Stage) -> Bool {
+  last = beats.last() else return is_bare(stage)
+  any before: Stage {
+    leads_to(beats[..beats.size - 1], before) and is_acted_right(last, before, stage)
+  }
+}
+
+// A line with a missing meaning is flagged, and changes nothing. Any other goes to the singers.
+spec fn is_acted_right(beat: Beat, before: Stage, after: Stage) -> Bool {
+  opaque
+  lacks_meaning = beat.readings.any(reading => reading.meaning() is none)
+  match beat.outcome {
+    none => lacks_meaning and identical(after, before)
+    some(outcome) => not lacks_meaning and any deed: Deed {
+      is_called_for(deed, beat.line.verb, beat.readings.filter_map(reading => reading.meaning()))
+        and is_outcome_of(outcome, before, deed, after)
+    }
+  }
+}
+
+spec fn said_in(beats: [Beat]) -> [Mention] {
+  beats.flat_map(beat => said(beat.readings, beat.place))
+}
+
 // What the narrator has mentioned by reading these phrases, in order.
 spec fn said(readings: [Reading], place: Place) -> [Mention] {
   readings.filter_map(reading => reading.meaning()).map(candidate => Mention { candidate, place })
@@ -14,6 +54,7 @@ spec fn cast_of(line: Line, earlier: [Reading]) -> [Candidate] {
 
 // Each phrase is read in the light of what was heard before the line, and of the line so far.
 spec fn is_read_right(line: Line, place: Place, readings: [Reading], heard: [Mention]) -> Bool {
+  opaque
   readings.size == line.parts.size and every at, reading in readings {
     is_reading_of(
       line.parts[at].phrase,

@@ -60,6 +60,15 @@ pub type Stage {
 
 pub fn Stage.new() -> Stage { Stage {} }
 
+// Every prop is on the grass, and nobody has loved, wronged, married or died.
+pub spec fn is_bare(stage: Stage) -> Bool {
+  stage.holders.size == 0
+    and stage.beloved.size == 0
+    and stage.spouses.size == 0
+    and stage.dead.size == 0
+    and stage.wrongs.size == 0
+}
+
 pub fn Stage.holds(self, singer: Singer, prop: Prop) -> Bool { @holders.get(prop) == singer }
 
 pub fn Stage.loves(self, lover: Singer, other: Singer) -> Bool { @beloved.get(lover) == other }
@@ -115,6 +124,18 @@ pub fn Stage.act(edit self, deed: Deed) -> Outcome {
 
   if @protest(deed) is some(protest) { return :protested(protest) }
   :done(@carry_out(deed))
+}
+
+// What `Stage.act` claims of a deed, for the claims about a whole performance.
+pub spec fn is_outcome_of(outcome: Outcome, before: Stage, deed: Deed, after: Stage) -> Bool {
+  match outcome {
+    :done(remark) => is_possible(before, deed)
+      and has_effect(before, deed, after)
+      and is_true_remark(remark, before, deed, after)
+    :protested(protest) => not is_possible(before, deed)
+      and is_grounded(protest, before, deed)
+      and identical(after, before)
+  }
 }
 
 // This is an opera, so the dead may still sing, and be loved, dosed or forgiven.
