@@ -1,4 +1,4 @@
-// The terms in which a performance's claims are stated. None of this runs.
+// The terms in which a performance's claims are stated, and one lemma. None of this runs.
 part of performance
 
 pub spec fn beats_of(scenes: [Scene]) -> [Beat] { scenes.flat_map(scene => scene.beats) }
@@ -158,4 +158,24 @@ spec fn has_no_doubling(readings: [Reading]) -> Bool {
       every other in 0..readings.size { other == at or readings[other].meaning() != candidate }
     }
   }
+}
+
+// `why` and the note perform the order again. They find each page just as the player heard it,
+// whatever has been handed back since.
+pub proof fn later_pages_change_nothing(order: RunningOrder, longer: RunningOrder) {
+  require order.pages.is_prefix_of(longer.pages)
+  require perform(order) returns _, perform(longer) returns _
+  claim perform(order).scenes.is_prefix_of(perform(longer).scenes)
+
+  prove every n in 0..order.pages.size + 1 {
+    identical(perform.given(order).after(n).scenes, perform.given(longer).after(n).scenes)
+      and identical(perform.given(order).after(n).mentions, perform.given(longer).after(n).mentions)
+      and identical(perform.given(order).after(n).stage, perform.given(longer).after(n).stage)
+  }
+
+  prove every n in order.pages.size..longer.pages.size + 1 {
+    perform(order).scenes.is_prefix_of(perform.given(longer).after(n).scenes)
+  }
+
+  prove perform(longer).scenes == perform.given(longer).after(longer.pages.size).scenes
 }
