@@ -55,6 +55,17 @@ pub fn Game.welcome(self) -> List<Text> {
 
 // Returns the lines to print.
 pub fn Game.respond(edit self, line: Str) -> List<Text> {
+  claim @order.pages == pages_after(old @order.pages, commands.parse(line))
+  claim @is_over == (old @is_over or commands.parse(line) is some(:quit))
+
+  // Only handing back the last page grants a request, and nothing takes one away.
+  claim match commands.parse(line) {
+    some(:hand_back(batch))
+      if @order.pages == (old @order).pages + batch and @order.is_complete() =>
+        adds_grants(old @granted, perform(@order), @granted)
+    else => identical(@granted, old @granted)
+  }
+
   command = commands.parse(line)
     else return ["That's neither a command nor a page from A to I. Type help for the commands."]
 
@@ -82,6 +93,22 @@ pub fn Game.respond(edit self, line: Str) -> List<Text> {
   }
 }
 
+spec fn pages_after(pages: [Page], command: Command?) -> [Page] {
+  match command {
+    some(:hand_back(batch)) if every page: Page { (pages + batch).count_of(page) <= 1 } =>
+      pages + batch
+    some(:undo) if pages.size > 0 => pages[..pages.size - 1]
+    some(:again) => []
+    else => pages
+  }
+}
+
+spec fn adds_grants(before: Set<Request>, show: Performance, after: Set<Request>) -> Bool {
+  every request: Request {
+    after.has(request) == (before.has(request) or request.is_granted_by(show))
+  }
+}
+
 fn Game.hand_back(edit self, pages: [Page]) -> List<Text> {
   already_read = @order.pages.size
   @order.hand_back(pages) catch repeated {
@@ -95,6 +122,8 @@ fn Game.hand_back(edit self, pages: [Page]) -> List<Text> {
 }
 
 fn Game.grant_requests(edit self, show: Performance) -> List<Text> {
+  claim adds_grants(old @granted, show, @granted)
+
   fresh = Request.all.filter(request => not @granted.has(request) and request.is_granted_by(show))
   @granted.extend(fresh)
   score = if @granted.size == Request.all.size {

@@ -13,6 +13,7 @@ pub fn RunningOrder.new() -> RunningOrder { RunningOrder {} }
 pub fn RunningOrder.hand_back(edit self, pages: [Page]) {
   claim succeeds == every page: Page { (old @pages + pages).count_of(page) <= 1 }
   claim @pages == if succeeds { old @pages + pages } else { old @pages }
+  claim if fails Repeated { page } { (old @pages + pages).count_of(page) > 1 }
 
   longer = @pages + pages
   if Page.all.first_where(page => longer.count(other => other == page) > 1) is some(page) {
@@ -24,7 +25,14 @@ pub fn RunningOrder.hand_back(edit self, pages: [Page]) {
 }
 
 // Removes the last page, and returns it.
-pub fn RunningOrder.take_back(edit self) -> Page? { @pages.pop() }
+pub fn RunningOrder.take_back(edit self) -> Page? {
+  claim match result {
+    some(page) => old @pages == @pages + [page]
+    none => (old @pages).size == 0 and @pages.size == 0
+  }
+
+  @pages.pop()
+}
 
 // The pages that are still in the orchestra.
 pub fn RunningOrder.loose(self) -> List<Page> {
