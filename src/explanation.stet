@@ -1,32 +1,75 @@
 // Tells the player what each reference meant. It reports the bindings that the performance
 // recorded, and resolves nothing itself.
-import ./performance { Beat, Binding, Mention }
+import ./performance { Beat, Binding, Mention, Reading }
 import ./prose
 import ./transcript
 
 pub fn explain(beat: Beat) -> List<Text> {
-  reasons = beat.readings.filter_map(reading => {
+  claim if not reasons(beat).is_empty() {
+    result == transcript.numbered(beat.place, beat.line.text()) + bulleted(reasons(beat))
+  }
+
+  found = reasons(beat)
+  notes = if found.is_empty() { ["This line has only names."] } else { found }
+  transcript.numbered(beat.place, beat.line.text()) + bulleted(notes)
+}
+
+fn bulleted(notes: [Text]) -> List<Text> {
+  notes.flat_map(note => prose.paragraph("      - ", note))
+}
+
+fn reasons(beat: Beat) -> List<Text> {
+  // There's one for each of the line's references, in order.
+  spec references = beat.readings.filter(reading => reading is :reference(_))
+  claim result.size == references.size and every at, reading in references {
+    reading is :reference(binding) and result[at] == reason(binding)
+  }
+
+  beat.readings.filter_map(reading => {
     if reading is :reference(binding) { reason(binding) } else { none }
   })
-
-  notes = if reasons.is_empty() { ["This line has only names."] } else { reasons }
-  transcript.numbered(beat.place, beat.line.text())
-    + notes.flat_map(note => prose.paragraph("      - ", note))
 }
 
 fn reason(binding: Binding) -> Text {
+  // It names whoever the singers took the reference to mean, or says that there was nobody.
+  claim result.starts_with(match Reading.reference(binding).meaning() {
+    some(meaning) => "\"{binding.reference.words}\" is {meaning.title()} (in "
+    none => "\"{binding.reference.words}\" has no possible meaning."
+  })
+
+  // It cites the mention that was taken, and ends with those that were set aside.
+  spec kind = binding.reference.sought.name
+  claim result.ends_with(match binding.antecedent?.place {
+    some(place) => " (in {place.label()}), the most recently mentioned {kind}{apart(binding)}."
+    none => " No {kind} has been mentioned{apart(binding)}."
+  })
+
   words = "\"{binding.reference.words}\""
   noun = binding.reference.sought.name
+  match binding.antecedent {
+    some(mention) =>
+      "{words} is {cited(mention)}, the most recently mentioned {noun}{apart(binding)}."
+    none => "{words} has no possible meaning. No {noun} has been mentioned{apart(binding)}."
+  }
+}
+
+fn apart(binding: Binding) -> Text {
+  // Nobody is said to be in the line unless they were ruled out, or passed over unless they were.
+  // No binding in a performance has both.
+  spec in_line = binding.ruled_out.map(other => "{other.title()} (already in this line)")
+  claim match (binding.passed_over, binding.ruled_out.is_empty()) {
+    (none, true) => result == ""
+    (none, false) => result == ", apart from {prose.series(in_line)}"
+    (some(mention), true) => result == ", apart from {cited(mention)}, whom \"other\" passes over"
+    (some(_), false) => true
+  }
+
   var exceptions = binding.ruled_out.map(other => "{other.title()} (already in this line)")
   if binding.passed_over is some(mention) {
     exceptions.push("{cited(mention)}, whom \"other\" passes over")
   }
 
-  apart = if exceptions.is_empty() { "" } else { ", apart from {prose.series(exceptions)}" }
-  match binding.antecedent {
-    some(mention) => "{words} is {cited(mention)}, the most recently mentioned {noun}{apart}."
-    none => "{words} has no possible meaning. No {noun} has been mentioned{apart}."
-  }
+  if exceptions.is_empty() { "" } else { ", apart from {prose.series(exceptions)}" }
 }
 
 fn cited(mention: Mention) -> Text { "{mention.candidate.title()} (in {mention.place.label()})" }

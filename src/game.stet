@@ -58,6 +58,14 @@ pub fn Game.respond(edit self, line: Str) -> List<Text> {
   claim @order.pages == pages_after(old @order.pages, commands.parse(line))
   claim @is_over == (old @is_over or commands.parse(line) is some(:quit))
 
+  claim if commands.parse(line) is some(:why(passage)) {
+    answers_why(result, perform(@order), passage)
+  }
+
+  claim if commands.parse(line) is some(:note) and @order.is_complete() {
+    result == program_note.write(perform(@order))
+  }
+
   // Only handing back the last page grants a request, and nothing takes one away.
   claim match commands.parse(line) {
     some(:hand_back(batch))
@@ -139,14 +147,39 @@ fn Game.checkbox(self, request: Request) -> List<Text> {
   prose.paragraph(if @granted.has(request) { "  [x] " } else { "  [ ] " }, request.wish)
 }
 
+// If the page or line has been performed, the answer is the explanation of just that.
+spec fn answers_why(rows: [Text], show: Performance, passage: Passage) -> Bool {
+  every at, scene in show.scenes {
+    match passage {
+      :last_page => if at == show.scenes.size - 1 {
+        rows == scene.beats.flat_map(beat => explanation.explain(beat))
+      }
+      :page(page) => if scene.page == page {
+        rows == scene.beats.flat_map(beat => explanation.explain(beat))
+      }
+      :line(place) => every beat in scene.beats {
+        if beat.place == place { rows == explanation.explain(beat) }
+      }
+    }
+  }
+}
+
 fn Game.explain(self, passage: Passage) -> List<Text> {
+  claim answers_why(result, perform(@order), passage)
+
+  show = perform(@order)
+  prove show.scenes.size == @order.pages.size
+  prove every at, scene in show.scenes { scene.page == @order.pages[at] }
+  prove every i in 0..@order.pages.size {
+    every j in 0..i { @order.pages[i] != @order.pages[j] }
+  }
+
   page = match passage {
     :last_page => @order.pages.last() else return [nothing_performed]
     :page(asked) => asked
     :line(place) => place.page
   }
 
-  show = perform(@order)
   scene = show.scenes.first_where(scene => scene.page == page)
     else return ["Page {page.letter} hasn't been read, so its pronouns mean nothing yet."]
   :line(place) = passage else return scene.beats.flat_map(beat => explanation.explain(beat))

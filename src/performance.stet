@@ -170,6 +170,7 @@ fn bind(reference: Reference, mentions: [Mention], in_line: [Candidate]) -> Bind
   claim result.reference == reference
   claim takes_the_latest(result, mentions, in_line)
   claim has_true_excuses(result, mentions, in_line)
+  claim result.passed_over is none or result.ruled_out.is_empty()
   claim (result.antecedent is none) == not has_possible_meaning(reference, mentions, in_line)
 
   candidates = mentions.map(mention => mention.candidate)

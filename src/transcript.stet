@@ -28,6 +28,14 @@ pub fn numbered(place: Place, text: Str) -> List<Text> {
 }
 
 fn annotated(reading: Reading) -> Text {
+  // The brackets have whoever the singers took a reference to mean, which is what `why` names.
+  claim match (reading, reading.meaning()) {
+    (:name(candidate), _) => result == candidate.title()
+    (:reference(binding), some(meaning)) =>
+      result == "{binding.reference.words} [{meaning.title()}]"
+    (:reference(binding), none) => result == "{binding.reference.words} [???]"
+  }
+
   match reading {
     :name(candidate) => candidate.title()
     :reference(binding) => "{binding.reference.words} [{reading.meaning()?.title() else "???"}]"
