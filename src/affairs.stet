@@ -11,7 +11,7 @@ pub fn describe(stage: Stage) -> List<Text> {
     sentences.push("Nobody holds {list_props(unclaimed, "or")}.")
   }
 
-  sentences.flat_map(sentence => prose.paragraph("  - ", sentence))
+  prose.bulleted("  - ", sentences)
 }
 
 fn describe_singer(stage: Stage, singer: Singer) -> Text {

@@ -4,18 +4,17 @@ import ./performance { Beat, Binding, Mention, Reading }
 import ./prose
 import ./transcript
 
+const bullet = "      - "
+
 pub fn explain(beat: Beat) -> List<Text> {
   claim if not reasons(beat).is_empty() {
-    result == transcript.numbered(beat.place, beat.line.text()) + bulleted(reasons(beat))
+    result
+      == transcript.numbered(beat.place, beat.line.text()) + prose.bulleted(bullet, reasons(beat))
   }
 
   found = reasons(beat)
   notes = if found.is_empty() { ["This line has only names."] } else { found }
-  transcript.numbered(beat.place, beat.line.text()) + bulleted(notes)
-}
-
-fn bulleted(notes: [Text]) -> List<Text> {
-  notes.flat_map(note => prose.paragraph("      - ", note))
+  transcript.numbered(beat.place, beat.line.text()) + prose.bulleted(bullet, notes)
 }
 
 fn reasons(beat: Beat) -> List<Text> {

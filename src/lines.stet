@@ -47,10 +47,29 @@ pub fn Line.text(self) -> Text { @fill(@parts.map(part => "{part.phrase.words()}
 // The line with other words in the place of each phrase.
 pub fn Line.fill(self, phrases: [Text]) -> Text {
   require phrases.size == @parts.size
+  claim is_capitalized(result, interleaved(phrases, @parts))
 
   var text = ""
-  for at, part in @parts { text.add(phrases[at] + part.prose) }
+  for at, part in @parts {
+    invariant text.bytes == interleaved(phrases[..at], @parts[..at])
+
+    text.add(phrases[at] + part.prose)
+  }
+
   text[..1].upper_ascii() + text[1..]
+}
+
+// Each phrase, followed by the prose of its part.
+pub spec fn interleaved(phrases: [Text], parts: [Part]) -> [u8] {
+  size = min(phrases.size, parts.size)
+  if size == 0 { return [] }
+  interleaved(phrases[..size - 1], parts[..size - 1])
+    + phrases[size - 1].bytes
+    + parts[size - 1].prose.bytes
+}
+
+pub spec fn is_capitalized(sentence: [u8], text: [u8]) -> Bool {
+  text.size > 0 and sentence == [text[0].upper_ascii()] + text[1..]
 }
 
 // `meanings` has one entry for each phrase. The prop may come before or after the second singer.

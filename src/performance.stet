@@ -87,7 +87,11 @@ pub fn perform(order: RunningOrder) -> Performance {
   Performance { scenes, mentions, stage }
 }
 
-pub fn Performance.beats(self) -> List<Beat> { @scenes.flat_map(scene => scene.beats) }
+pub fn Performance.beats(self) -> List<Beat> {
+  claim result == beats_of(@scenes)
+
+  @scenes.flat_map(scene => scene.beats)
+}
 
 // Everything that has been mentioned, with the most recent first.
 pub fn Performance.by_recency(self) -> List<Candidate> {

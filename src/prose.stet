@@ -13,6 +13,10 @@ pub fn paragraph(lead: Str, text: Str) -> List<Text> {
   rows
 }
 
+pub fn bulleted(bullet: Str, items: [Text]) -> List<Text> {
+  items.flat_map(item => paragraph(bullet, item))
+}
+
 // Puts a blank line between the blocks.
 pub fn blocks(parts: [List<Text>]) -> List<Text> { parts.join([""]) }
 
