@@ -1,6 +1,7 @@
 import random
 import ./helpers { expect_in_order, flat }
 import ./model { model_of }
+import ./model_text { performed_text, text_of, why_text }
 import ./stage { Stage }
 import ./wording
 
@@ -199,21 +200,13 @@ fn expect_agreement(pages: [Page]) {
   (performance, some(note)) = printed.cut_text("PROGRAM NOTE") else panic("there's no note")
   (plot, _) = note.cut_text("As the curtain falls")
 
-  expect performance.lines().count(row => row.starts_with("Page ")) == Page.all.size
-  expect_in_order(performance, model.lines.map(line => match line.verdict {
-    :done => "{line.label} {line.annotated}"
-    :protested => "{line.label} {line.annotated} !!"
-    :flagged => "{line.label} {line.annotated} ?? No possible meaning"
-  }))
-
-  expect performance.count("!! ") == model.lines.count(line => line.verdict == :protested)
-  expect performance.count("?? No") == model.lines.count(line => line.verdict == :flagged)
+  expect performance == pages.map(page => performed_text(model, page) + "\n").join("")
   expect facts_of(perform(game.order).stage) == model.facts.sorted()
 
   expect_in_order(plot, model.lines.filter(line => line.verdict == :done).map(l => l.with_names))
   for line in model.lines {
     expect flat(plot).contains(flat(line.with_names)) == (line.verdict == :done)
-    expect_in_order(game.respond("why {line.label}").join("\n"), line.reasons)
+    expect text_of(game.respond("why {line.label}")) == why_text(line)
   }
 
   pronouns = ["he", "him", "his", "she", "her", "it", "its", "other", "[???]"]

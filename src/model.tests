@@ -1,16 +1,17 @@
 // A plain version of the game's rules, written on names. It reads the script as data, and calls
 // none of the program's rules.
-import ./prose { series }
 import ./script { Page }
 
 pub type Verdict = done | protested | flagged
 
 pub data ModelLine {
   label: Text,
+  written: Text,
   annotated: Text,  // as in "he [Tonio] sings."
   with_names: Text,
   reasons: List<Text>,  // one for each reference
   verdict: Verdict,
+  reaction: Text,  // the flag, the protest or the remark, which may be empty
 }
 
 // The facts are sentences, such as "Tonio holds the ring".
@@ -44,6 +45,7 @@ fn names_for(phrase: Str) -> List<Text> {
 
 pub fn Model.read(edit self, label: Str, verb: Str, parts: [(Text, Text)]) {
   var names = List<Text>(), reasons = List<Text>(), annotated = "", with_names = ""
+  var written = "", unknown = List<Text>()
   for (phrase, prose) in parts {
     var name = phrase
     if names_for(phrase).is_empty() {
@@ -55,8 +57,10 @@ pub fn Model.read(edit self, label: Str, verb: Str, parts: [(Text, Text)]) {
       name = meaning
       annotated.add("{phrase} [{name}]{prose}")
       reasons.push(reason)
+      if name == "???" { unknown.push("\"{phrase}\"") }
     }
 
+    written.add(phrase + prose)
     with_names.add(name + prose)
     names.push(name)
     if name != "???" {
@@ -64,15 +68,13 @@ pub fn Model.read(edit self, label: Str, verb: Str, parts: [(Text, Text)]) {
     }
   }
 
-  verdict: Verdict = if names.has("???") {
-    :flagged
-  } else if @act(verb, names) {
-    :done
+  (verdict, reaction) = if unknown.is_empty() {
+    @act(verb, names)
   } else {
-    :protested
+    (Verdict.flagged, "No possible meaning for {series(unknown)}. Nobody moves.")
   }
 
-  @lines.push(ModelLine { label, annotated, with_names, reasons, verdict })
+  @lines.push(ModelLine { label, written, annotated, with_names, reasons, verdict, reaction })
 }
 
 // Returns the name that's meant, and why. `in_line` has only those of the phrase's own kind.
@@ -109,47 +111,107 @@ fn Model.resolve(self, phrase: Str, in_line: [Text]) -> (Text, Text) {
   }
 }
 
-// Returns false if it's impossible.
-fn Model.act(edit self, verb: Str, names: [Text]) -> Bool {
+fn Model.act(edit self, verb: Str, names: [Text]) -> (Verdict, Text) {
   a = names[0]
   b = names[1..].first_where(name => not name.starts_with("the ")) else "nobody"
   prop = names.first_where(name => name.starts_with("the ")) else "nothing"
-  if verb == "sings" { return true }
-  if @facts.has("{a} is dead") { return false }
+  if @protest(verb, a, b, prop) is some(protest) { return (:protested, protest) }
+  (:done, @carry_out(verb, a, b, prop))
+}
 
+// The singers make the first objection that applies.
+fn Model.protest(self, verb: Str, a: Str, b: Str, prop: Str) -> Text? {
   has_prop = @facts.has("{a} holds {prop}")
-  is_alive = not @facts.has("{b} is dead")
-  is_loved = @facts.has("{b} loves {a}")
-  grudge = "{a} has not forgiven {b} for"
+  dead = "I am dead! Has nobody been listening?"
+  objections: List<(Str, Bool, Str, Text)> = [
+    ("takes gives loves spurns stabs doses forgives marries", @is_dead(a), a, dead),
+    ("stabs", prop != "the dagger", a, "Stab someone? With {prop}?"),
+    ("doses", prop != "the elixir", a, "Nobody could swallow {prop}!"),
+    ("takes", has_prop, a, "I am already holding {prop}!"),
+    ("gives stabs doses", not has_prop, a, "But I don't have {prop}!"),
+    ("gives spurns stabs marries", @is_dead(b), b, dead),
+    ("marries", @is_married(a), a, "I am married already!"),
+    ("marries", not @facts.has("{a} loves {b}"), a, "But I am not in love with {b}!"),
+    ("marries", @is_married(b), b, "I am married already!"),
+    ("marries spurns", not @facts.has("{b} loves {a}"), b, "But I am not in love with {a}!"),
+    (
+      "forgives",
+      @endings("{a} has not forgiven {b} for ").is_empty(),
+      a,
+      "Forgive {b}? Whatever for?",
+    ),
+  ]
+
+  for (verbs, applies, singer, words) in objections {
+    if applies and verbs.words().has(verb) { return "{singer} protests: \"{words}\"" }
+  }
+
+  none
+}
+
+// Returns the remark on what follows.
+fn Model.carry_out(edit self, verb: Str, a: Str, b: Str, prop: Str) -> Text {
+  var remark = ""
   match verb {
-    "takes" if not has_prop => {
+    "takes" => {
       if @facts.first_where(fact => fact.ends_with("holds {prop}")) is some(fact) {
-        @facts.push("{fact.cut(' ').0} has not forgiven {a} for the theft of {prop}")
+        victim = "{fact.cut(' ').0}"
+        @facts.push("{victim} has not forgiven {a} for the theft of {prop}")
+        remark = "{victim} has been robbed of {prop}!"
       }
 
       @hand(prop, a)
     }
-    "gives" if has_prop and is_alive => @hand(prop, b)
-    "loves" => @enamor(a, b)
-    "spurns" if is_alive and is_loved => {
+    "gives" => @hand(prop, b)
+    "loves" => {
+      for former in @endings("{a} loves ") {
+        remark = if former == b {
+          "For {a}, this is nothing new."
+        } else {
+          "{a} forgets all about {former}."
+        }
+      }
+
+      @enamor(a, b)
+    }
+    "spurns" => {
+      if @facts.has("{a} loves {b}") { remark = "{a} forgets all about {b}." }
       @facts.retain(fact => fact != "{a} loves {b}")
       @facts.push("{b} has not forgiven {a} for the spurning")
     }
-    "stabs" if has_prop and prop == "the dagger" and is_alive =>
+    "stabs" => {
       @facts += ["{b} is dead", "{b} has not forgiven {a} for the stabbing"]
-    "doses" if has_prop and prop == "the elixir" => if is_alive {
-      @enamor(b, a)
-    } else {
-      @facts.retain(fact => fact != "{b} is dead")
+      remark = "{b} dies, eventually."
     }
-    "forgives" if @facts.any(fact => fact.starts_with(grudge)) =>
-      @facts = @facts.map(fact => fact.replace(grudge, "{a} has forgiven {b} for"))
-    "marries" if is_alive and is_loved and @facts.has("{a} loves {b}") =>
-      @facts += ["{a} is married to {b}", "{b} is married to {a}"]
-    else => return false
+    "doses" if @is_dead(b) => {
+      @facts.retain(fact => fact != "{b} is dead")
+      remark = "{b} returns to life, in excellent voice."
+    }
+    "doses" => {
+      @enamor(b, a)
+      remark = "{b}, enchanted, now loves only {a}."
+    }
+    "forgives" => {
+      grudge = "{a} has not forgiven {b} for "
+      remark = "No more is said about {series(@endings(grudge))}."
+      @facts = @facts.map(fact => fact.replace(grudge, "{a} has forgiven {b} for "))
+    }
+    "marries" => @facts += ["{a} is married to {b}", "{b} is married to {a}"]
+    else => {}
   }
 
-  true
+  remark
+}
+
+// The rest of each fact that starts this way, oldest first.
+pub fn Model.endings(self, start: Str) -> List<Text> {
+  @facts.filter_map(fact => "{try fact.strip_prefix(start)}")
+}
+
+pub fn Model.is_dead(self, singer: Str) -> Bool { @facts.has("{singer} is dead") }
+
+pub fn Model.is_married(self, singer: Str) -> Bool {
+  not @endings("{singer} is married to ").is_empty()
 }
 
 fn Model.hand(edit self, prop: Str, holder: Str) {
@@ -160,4 +222,17 @@ fn Model.hand(edit self, prop: Str, holder: Str) {
 fn Model.enamor(edit self, lover: Str, beloved: Str) {
   @facts.retain(fact => not fact.starts_with("{lover} loves"))
   @facts.push("{lover} loves {beloved}")
+}
+
+pub fn series(items: [Text], conjunction: Str = "and") -> Text {
+  var text = ""
+  for at, item in items {
+    if at > 0 {
+      text.add(if at == items.size - 1 { " {conjunction} " } else { ", " })
+    }
+
+    text.add(item)
+  }
+
+  text
 }
