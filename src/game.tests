@@ -1,7 +1,7 @@
 import random
 import ./helpers { expect_in_order, flat }
 import ./model { model_of }
-import ./model_text { performed_text, text_of, why_text }
+import ./model_text { checkbox_text, note_text, performed_text, stage_text, text_of, why_text }
 import ./stage { Stage }
 import ./wording
 
@@ -201,6 +201,11 @@ fn expect_agreement(pages: [Page]) {
   (plot, _) = note.cut_text("As the curtain falls")
 
   expect performance == pages.map(page => performed_text(model, page) + "\n").join("")
+  expect text_of(game.respond("stage")) == stage_text(model)
+  expect text_of(game.respond("note")) == note_text(model, pages)
+  expect "PROGRAM NOTE{note}".starts_with(note_text(model, pages))
+  expect text_of(game.respond("requests"))
+    == model.requests().map(((wish, is_granted)) => checkbox_text(wish, is_granted)).join("")
   expect facts_of(perform(game.order).stage) == model.facts.sorted()
 
   expect_in_order(plot, model.lines.filter(line => line.verdict == :done).map(l => l.with_names))
@@ -217,7 +222,7 @@ fn expect_agreement(pages: [Page]) {
 const punctuation = ascii_set(".,!\"")
 
 // Starting with F, as a player soon learns to, gets more lines as far as the singers.
-test "the transcript, the stage, why and the note agree with the model" (
+test "the transcript, the stage, why, the note and the requests agree with the model" (
   seed: u64,
   starts_well: Bool,
 ) {
@@ -238,4 +243,15 @@ test "forty-one orders are flawless, and the game agrees with the model on each"
   orders = flawless_orders([])
   expect orders.size == 41
   for pages in orders { expect_agreement(pages) }
+}
+
+// This covers a request that's added later, too.
+test "a player who finds every flawless order is granted every request" {
+  var game = Game.new()
+  for pages in flawless_orders([]) {
+    _ = game.respond("again")
+    _ = game.respond(letters(pages))
+  }
+
+  expect Request.all.filter(request => not game.granted.has(request)) == []
 }

@@ -236,3 +236,34 @@ pub fn series(items: [Text], conjunction: Str = "and") -> Text {
 
   text
 }
+
+// Each request in the audience's own words, and whether this performance grants it.
+pub fn Model.requests(self) -> List<(Text, Bool)> {
+  is_flawless = @lines.all(line => line.verdict == :done)
+  is_wed_and_alive =
+    @facts.has("Lucinda is married to Tonio") and not @is_dead("Tonio") and not @is_dead("Lucinda")
+  [
+    ("The priest wants a wedding.", @facts.any(fact => fact.contains(" is married to "))),
+    (
+      "The prompter wants every reference to have a meaning.",
+      not @lines.any(line => line.annotated.contains("???")),
+    ),
+    (
+      "The doctor wants to see somebody brought back to life.",
+      @lines.any(line => line.reaction.contains("returns to life")),
+    ),
+    ("The conductor wants a flawless night, with no flags and no protests.", is_flawless),
+    (
+      "The children want a flawless night that leaves nobody dead.",
+      is_flawless and not @facts.any(fact => fact.ends_with(" is dead")),
+    ),
+    (
+      "The critic wants a flawless night that leaves Tonio dead.",
+      is_flawless and @is_dead("Tonio"),
+    ),
+    (
+      "Tonio's mother wants a flawless night that leaves Tonio and Lucinda alive and wed.",
+      is_flawless and is_wed_and_alive,
+    ),
+  ]
+}
