@@ -52,7 +52,7 @@ pub fn why_text(line: ModelLine) -> Text {
   numbered(line, line.written) + reasons.map(reason => wrapped("      - ", reason)).join("")
 }
 
-fn affairs_text(model: Model) -> Text {
+pub fn affairs_text(model: Model) -> Text {
   var text = ""
   for singer in singers {
     var states: List<Text> = if model.is_dead(singer) { ["is dead"] } else { [] }

@@ -1,7 +1,14 @@
+import random
+import ./affairs
+import ./cast { Prop }
 import ./explanation
-import ./helpers { expect_in_order, performed }
-import ./lines { Part }
+import ./helpers { performed }
+import ./lines { Part, Verb }
 import ./model { Model }
+import ./model_text { affairs_text, note_text, performed_text, text_of, why_text }
+import ./program_note
+import ./requests { Request }
+import ./transcript
 
 fn meanings(letters: Str) -> List<Text> {
   scene = performed(letters).scenes.last() else panic("no pages")
@@ -44,6 +51,10 @@ fn line_of(phrases: [Phrase]) -> Line {
   Line { verb: :sings, parts }
 }
 
+fn wording_of(line: Line) -> List<(Text, Text)> {
+  line.parts.map(part => ("{part.phrase.words()}", part.prose))
+}
+
 // The script has few shapes of line. None has a name after "the other one", for example.
 test "in any line, each reference has the model's meaning and the model's reason" (
   script: List<(Phrase, List<Phrase>)>,
@@ -53,15 +64,56 @@ test "in any line, each reference has the model's meaning and the model's reason
     line = line_of([first] + rest)
     place = Place { page: :a, line_number: at + 1 }
     readings = read_aloud(line, place, edit mentions)
-    model.read(
-      place.label(),
-      "sings",
-      line.parts.map(part => ("{part.phrase.words()}", part.prose)),
-    )
+    model.read(place.label(), "sings", wording_of(line))
 
     expected = model.lines[at]
     expect readings.map(r => "{r.meaning()?.title() else "???"} ").join("") == expected.with_names
     beat = Beat { place, line, readings, outcome: none }
-    expect_in_order(explanation.explain(beat).join("\n"), expected.reasons)
+    expect text_of(explanation.explain(beat)) == why_text(expected)
   }
+}
+
+// Any verb, with a name or a reference for each singer and prop that it needs.
+fn made_up_line(edit rng: random.Rng) -> Line {
+  verb = Verb.all[rng.below(Verb.all.size)]
+  var singers =
+    Singer.all.map(singer => "{singer.title}") + ["he", "she", "the other one", "the other man"]
+  var props = Prop.all.map(prop => "{prop.title}") + ["it"]
+  rng.shuffle(edit singers)
+  rng.shuffle(edit props)
+
+  var wording = "[{singers[0]}] {verb.name}"
+  if verb is not :sings | :takes { wording.add(" [{singers[1]}]") }
+  if verb is :takes | :gives | :stabs | :doses { wording.add(" with [{props[0]}]") }
+  Line(verb, "{wording}.")
+}
+
+// The script can't reach every protest or ending. It has only one wedding, for example. A rehearsal
+// cuts the lines that the model wouldn't do, which leaves a flawless night.
+test "a made-up opera has the model's transcript, stage, note and requests" (
+  seed: u64,
+  is_rehearsed: Bool,
+) {
+  var rng = random.new(seed), model = Model {}, show = Performance {}
+  for page in Page.all {
+    var beats = List<Beat>()
+    for _ in 0..20 {
+      line = made_up_line(edit rng)
+      place = Place { page, line_number: beats.size + 1 }
+      var next = copy model
+      next.read(place.label(), line.verb.name, wording_of(line))
+      if is_rehearsed and next.lines.last()?.verdict != :done { continue }
+      model = next
+      beats.push(perform_line(line, place, edit show.mentions, edit show.stage))
+    }
+
+    scene = Scene { page, beats }
+    show.scenes.push(scene)
+    expect text_of(transcript.performed(scene)) == performed_text(model, page)
+    expect text_of(affairs.describe(show.stage)) == affairs_text(model)
+    expect Request.all.map(request => ("{request.wish}", request.is_granted_by(show)))
+      == model.requests()
+  }
+
+  expect text_of(program_note.write(show)) == note_text(model, Page.all)
 }
