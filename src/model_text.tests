@@ -1,6 +1,6 @@
 // All that the game should print about a performance, worked out from the model alone. Each text
 // ends with a newline.
-import ./model { Model, ModelLine, series }
+import ./model { Model, ModelLine, model_of, series }
 import ./script { Page }
 
 const singers: List<Text> = ["Lucinda", "Marietta", "Orlando", "Tonio"]
@@ -32,7 +32,7 @@ pub fn lines_on(model: Model, page: Page) -> List<ModelLine> {
 }
 
 pub fn performed_text(model: Model, page: Page) -> Text {
-  var text = "Page {page.letter}: {page.title}\n"
+  var text = heading(page)
   for line in lines_on(model, page) {
     text.add(numbered(line, line.annotated))
     sign = match line.verdict {
@@ -121,3 +121,9 @@ pub fn note_text(model: Model, pages: [Page]) -> Text {
 pub fn checkbox_text(wish: Str, is_granted: Bool) -> Text {
   wrapped(if is_granted { "  [x] " } else { "  [ ] " }, wish)
 }
+
+pub fn written_text(page: Page) -> Text {
+  heading(page) + model_of([page]).lines.map(line => numbered(line, line.written)).join("")
+}
+
+fn heading(page: Page) -> Text { "Page {page.letter}: {page.title}\n" }

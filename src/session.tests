@@ -1,0 +1,188 @@
+// Plays a drawn mix of commands, and compares every reply with a plain version of the game.
+import random
+import ./game { Game }
+import ./model { model_of }
+import ./model_text {
+  checkbox_text, lines_on, note_text, performed_text, stage_text, text_of, why_text, written_text,
+}
+import ./script { Page }
+
+type Batch = List<Page> where 1 <= it.size <= 3
+type LineNumber = Int where 0 <= it <= 4
+
+// Between them they grant every request, which drawn orders almost never do.
+table Favorite | pages: Str {
+  wedding      | "acdifbegh"
+  tragedy      | "fhibgceda"
+  comedy       | "fbihedagc"
+}
+
+type Step =
+  | hand_back(Batch)  // It's often refused.
+  | hand_back_loose(seed: u8, is_all: Bool)
+  | start_over_with(Favorite)
+  | undo
+  | again
+  | why
+  | why_page(Page)
+  | why_line(Page, LineNumber)
+  | pages
+  | note
+  | nonsense
+
+type Steps = List<Step> where it.size <= 30
+
+// The real game, and beside it all that the plain one remembers.
+type Session { game: Game = Game.new(), order: List<Page> = [], granted: List<Text> = [] }
+
+test "every reply in a drawn session is the model's" (steps: Steps) {
+  var session = Session {}
+  for step in steps {
+    session.play(step)
+    session.expect_state()
+  }
+
+  session.quit()
+}
+
+test "every reply is the model's in a session that grants every request" {
+  var session = Session {}
+  for favorite in Favorite.all {
+    steps: List<Step> = [
+      :start_over_with(favorite),
+      :pages,
+      :hand_back([:a]),
+      :undo,
+      :note,
+      :hand_back_loose(0, true),
+      :note,
+    ]
+    for step in steps {
+      session.play(step)
+      session.expect_state()
+    }
+  }
+
+  expect session.granted.size == 7
+  session.quit()
+}
+
+fn Session.play(edit self, step: Step) {
+  match step {
+    :hand_back(batch) => @hand_back(batch)
+    :hand_back_loose(seed, is_all) => {
+      var rng = random.new(seed), loose = @loose()
+      rng.shuffle(edit loose)
+      if not loose.is_empty() {
+        @hand_back(loose.first_items(if is_all { 9 } else { 1 }))
+      }
+    }
+    :start_over_with(favorite) => {
+      @play(:again)
+      @hand_back(favorite.pages.char_list().filter_map(letter => Page.from_name("{letter}")))
+    }
+    :undo => match @order.pop() {
+      some(page) => @expect_reply(
+        "undo",
+        "Page {page.letter} blows away again, and everyone forgets it.\n{@progress()}",
+      )
+      none => @expect_reply("undo", "No page has been handed back yet.\n")
+    }
+    :again => {
+      @order = []
+      @expect_reply("again", "Another gust! The singers go back to their places.\n{@progress()}")
+    }
+    :why => match @order.last() {
+      some(page) => @expect_reply("why", @why(page, none))
+      none => @expect_reply("why", "No page has been handed back yet.\n")
+    }
+    :why_page(page) => @expect_reply("why {page.name}", @why(page, none))
+    :why_line(page, number) => @expect_reply("why {page.name}{number}", @why(page, number))
+    :pages if @loose().is_empty() => @expect_reply("pages", @progress())
+    :pages => @expect_reply("pages", @loose().map(page => written_text(page)).join(""))
+    :note if @loose().is_empty() => @expect_reply("note", note_text(model_of(@order), @order))
+    :note =>
+      @expect_reply("note", "The printer is waiting for the rest of the plot.\n{@progress()}")
+    :nonsense => @expect_reply(
+      "f b z",
+      "That's neither a command nor a page from A to I. Type help for the commands.\n",
+    )
+  }
+}
+
+fn Session.expect_reply(edit self, typed: Str, expected: Str) {
+  expect text_of(@game.respond(typed)) == expected
+}
+
+fn Session.expect_state(edit self) {
+  model = model_of(@order)
+  checkboxes = model.requests().map(((wish, _)) => checkbox_text(wish, @granted.has(wish)))
+  @expect_reply("requests", checkboxes.join(""))
+  @expect_reply("stage", stage_text(model))
+  expect not @game.is_over
+}
+
+fn Session.hand_back(edit self, batch: [Page]) {
+  longer = @order + batch
+  if Page.all.first_where(page => longer.count(other => other == page) > 1) is some(page) {
+    @expect_reply(
+      letters(batch),
+      "Page {page.letter} can only be performed once, so nothing was handed back.\n",
+    )
+    return
+  }
+
+  @order = longer
+  model = model_of(@order)
+  var blocks = batch.map(page => performed_text(model, page))
+  if @loose().is_empty() {
+    earned = model.requests().filter(((_, is_granted)) => is_granted).map(((wish, _)) => "{wish}")
+    fresh = earned.filter(wish => not @granted.has(wish))
+    @granted += fresh
+    score = if @granted.size == 7 {
+      "Bravissimo! Every request has been granted, and even the wind applauds.\n"
+    } else {
+      "Requests granted: {@granted.size} of 7. Type requests to see them all.\n"
+    }
+
+    blocks += [
+      note_text(model, @order),
+      fresh.map(wish => checkbox_text(wish, true)).join("") + score,
+    ]
+  }
+
+  @expect_reply(letters(batch), (blocks + [@progress()]).join("\n"))
+}
+
+fn Session.why(self, page: Page, number: Int?) -> Text {
+  lines = lines_on(model_of(@order), page)
+  if lines.is_empty() {
+    return "Page {page.letter} hasn't been read, so its pronouns mean nothing yet.\n"
+  }
+
+  asked = number else return lines.map(line => why_text(line)).join("")
+  line = lines.get(asked - 1) else return "Page {page.letter} has lines 1 to {lines.size}.\n"
+  why_text(line)
+}
+
+fn Session.quit(edit self) {
+  @expect_reply("quit", match @loose().size {
+    0 => "The audience folds up its chairs.\n"
+    1 => "Rain stops the opera, with 1 page unread.\n"
+    else => "Rain stops the opera, with {@loose().size} pages unread.\n"
+  })
+
+  expect @game.is_over
+}
+
+fn Session.loose(self) -> List<Page> { Page.all.filter(page => not @order.has(page)) }
+
+fn Session.progress(self) -> Text {
+  match @order.size {
+    0 => "In the orchestra: A B C D E F G H I.\n"
+    9 => "Every page has been performed. Type again for a new order.\n"
+    else => "Performed: {letters(@order)}. In the orchestra: {letters(@loose())}.\n"
+  }
+}
+
+fn letters(pages: [Page]) -> Text { pages.map(page => page.letter).join(" ") }
