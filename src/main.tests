@@ -20,3 +20,13 @@ test "the end of the input ends the game" with scenarios {
     expect run_command("--loud").exit_code == 2
   })
 }
+
+test "the program prints the game's replies whole, and nothing else" with scenarios {
+  scenarios.run(main, autostart: false, () => {
+    typed = ["f g b", "why", "b", "undo", "bhacied", "note", "quit"]
+    var game = Game.new(), expected = game.welcome().join("\n") + "\n\n"
+    for line in typed { expected.add(game.respond(line).join("\n") + "\n\n") }
+    played = run_command("", input: typed.join("\n"))
+    expect (played.exit_code, played.stdout, played.stderr) == (0, expected, "")
+  })
+}
