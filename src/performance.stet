@@ -69,7 +69,7 @@ pub fn perform(order: RunningOrder) -> Performance {
   for page in order.pages {
     invariant mentions == said_in(beats_of(scenes))
     invariant is_all_read_right(beats_of(scenes))
-    invariant leads_to(beats_of(scenes), stage)
+    invariant leads_to(beats_of(scenes), stage)  // The stage carries over from page to page.
 
     var beats = List<Beat>()
     for at, line in page.lines() {

@@ -17,7 +17,6 @@ pub fn RunningOrder.hand_back(edit self, pages: [Page]) {
 
   longer = @pages + pages
   if Page.all.first_where(page => longer.count(other => other == page) > 1) is some(page) {
-    prove longer.count_of(page) > 1
     fail Repeated { page }
   }
 
