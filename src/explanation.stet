@@ -7,9 +7,11 @@ import ./transcript
 const bullet = "      - "
 
 pub fn explain(beat: Beat) -> List<Text> {
-  claim if not reasons(beat).is_empty() {
-    result
-      == transcript.numbered(beat.place, beat.line.text()) + prose.bulleted(bullet, reasons(beat))
+  spec written = transcript.numbered(beat.place, beat.line.text())
+  claim if reasons(beat).is_empty() {
+    result == written + prose.bulleted(bullet, ["This line has only names."])
+  } else {
+    result == written + prose.bulleted(bullet, reasons(beat))
   }
 
   found = reasons(beat)

@@ -18,9 +18,9 @@ pub fn write(show: Performance) -> List<Text> {
   claim result == prose.blocks(
     [
       ["PROGRAM NOTE", title(show.stage), billing(show)],
-      act("I", show.scenes[..3]),
-      act("II", show.scenes[3..6]),
-      act("III", show.scenes[6..]),
+      prose.paragraph("", "Act I. {synopsis(show.scenes[..3])}"),
+      prose.paragraph("", "Act II. {synopsis(show.scenes[3..6])}"),
+      prose.paragraph("", "Act III. {synopsis(show.scenes[6..])}"),
       ["As the curtain falls:"] + affairs.describe(show.stage),
     ] + if cuts.size == 0 { [] } else { [["The management regrets these cuts:"] + cuts] }
   )
@@ -68,7 +68,11 @@ fn act(name: Str, scenes: [Scene]) -> List<Text> {
 // Tells only what the singers did. The other lines get an apology.
 fn synopsis(scenes: [Scene]) -> Text {
   spec plot = beats_of(scenes).flat_map(beat => retold(beat))
-  claim plot.size == 0 or result == plot.join(" ")
+  claim if plot.size == 0 {
+    result == "Nothing happens, at length."
+  } else {
+    result == plot.join(" ")
+  }
 
   sentences = scenes.flat_map(scene => scene.beats).flat_map(beat => retold(beat))
   if sentences.is_empty() { "Nothing happens, at length." } else { sentences.join(" ") }
