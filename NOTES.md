@@ -37,6 +37,11 @@ None.
 - Theft, spurning and stabbing are wrongs. Forgiving someone covers all that they have done to you
   so far, and is impossible if there's nothing left to forgive.
 - A wedding needs two who are alive, unmarried and in love with each other. Nothing ends a marriage.
+- An impossible line gets one protest. The first of these that applies is made: the one who acts is
+  dead, the prop is the wrong one, it isn't held, the other singer is dead, and then the rest. At a
+  wedding, the one who acts objects first, and being married comes before not being in love.
+- A remark follows a theft, a death, a dose, a pardon, and a love that's declared again, replaced by
+  a declaration or ended by spurning.
 - The note's three acts tell only what happened. Protested and flagged lines are listed after them.
 - If a batch of pages has one that was already handed back, or has one twice, none of it is taken.
 - Pages may be typed in either case, with spaces, commas or nothing between them. An empty line

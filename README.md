@@ -39,29 +39,67 @@ before. "The other man" does the same, counting men alone. A singer is already i
 anywhere in it, or meant by an earlier reference in it.
 
 ## What's proved
+Each proof is about the calls that return. That the game never crashes is only tested.
+
+**The pages**
 - No page is in the running order twice, and the order counts as complete just when each page is in
-  it once. A performance has one scene for each page, in that order.
-- Given what has been mentioned and who is already in the line, a pronoun takes the latest mention
-  that fits. So does "the other one" if the line has a singer, and "the other man" if it has a man.
-  Otherwise they pass over that mention, and take the latest that fits and is somebody else. They
-  have no meaning only if there's no such mention.
-- In a line of any wording, "the other one" always has a meaning if the line already has a singer,
-  and the list of mentions has a singer outside the line.
-- A line is flagged just when one of its phrases was given no meaning. A line that's flagged or
-  protested leaves the stage as it was.
-- The singers protest at just those deeds that the rules of the stage call impossible. The dead
-  change nothing. Nobody dies unless stabbed by the dagger's holder. A prop moves only when it's
-  taken, or given by its holder. Marriage goes both ways, and begins only between two who are alive
-  and in love with each other.
+  it once. A performance has one scene for each page, in that order, with each of its lines in turn.
+- A batch is taken whole, unless it would repeat a page, and then none of it is. `undo` takes back
+  just the last page, and `again` all of them. No other command changes the order.
+- Handing back more pages never changes what the earlier ones meant or did.
+
+**The references**
+- The list of mentions holds just the names that the narrator has read and the references that had
+  a meaning, in order, each with its line.
+- Every reference in a performance is resolved from the mentions before it and from who is already
+  in its line. A pronoun takes the latest mention that fits. So does "the other one" if the line has
+  a singer, and "the other man" if it has a man. Otherwise they pass over that mention, and take the
+  latest that fits and is somebody else. No reference gives anybody a second part in a line.
+- A line is flagged just when one of its references has no possible meaning: nobody who fits has
+  been mentioned, or only the one whom "other" passes over. So "the other one" always has a meaning
+  if its line has a singer, and a singer outside the line has been mentioned.
+
+**The stage**
+- The stage starts bare, and changes only by the lines that are done, in order. A line's deed is its
+  verb's, with the singers and prop that were meant. A flagged or protested line changes nothing.
+- The singers protest at just those deeds that the rules of the stage call impossible. A protest is
+  true of the singer who makes it, and is a reason that the deed can't be done.
+- A deed that's done has the effect that NOTES.md gives it, and leaves every other prop, love,
+  marriage, life and wrong alone. It gets a remark just when one is due, and the remark is true.
+- The dead change nothing. Nobody dies unless stabbed by the dagger's holder. A prop moves only when
+  it's taken, or given by its holder. No wrong is forgotten, and only its victim can forgive it.
+  Marriage goes both ways, begins only between two who are alive and in love, and never ends.
+
+**What the player is told**
+- `why` explains just the page or line that was asked about, if it has been performed, with a reason
+  for each reference. The reason names the meaning that was performed, and the line that it came
+  from, or says that there was none. It sets somebody aside just when "other" passed over them, or
+  they were of the right kind, more recent and already in the line.
+- The three acts that `note` gives tell each line that was done, once and in order, with its remark.
+  Every phrase is replaced by the name of its meaning. The cuts are just the protested lines, each
+  with its protest, and then the flagged ones.
+- Only handing back the last page grants a request, and nothing takes one away.
+
+Those start from a command that has been parsed and a script that has been read. The proofs about
+`why` and the note end at their sentences, and take these on trust: the wrapping into rows, the
+joining of lists, the cast's names, the lines' labels and the words for each protest and remark.
 
 ## What's only tested
-- Keeping the list of mentions, passing it and those in the line to the proved rule, and turning
-  each line into a deed and the singer who does it.
-- The rest of what each deed does, such as who comes to love or forgive whom.
-- All that's printed: the performance, the answers to `why`, the state of the stage and the note.
-- The commands and the requests, and that each request can be granted.
+- Reading the commands and the script, and all that the proofs above take on trust.
+- What's printed as pages are handed back, including the note that follows the last one.
+- The note's title and genre, and the words of its last curtain and of `stage`.
+- Which protest is made when several are true.
+- Which requests a performance grants, and that each of them can be granted.
 
-Random orders, and all of the flawless ones, are compared with a plain model of the rules. That
-includes each reason that `why` gives, which is also compared on made-up lines. Every one of the
-362,880 orders is played through the built program, and has to end in a note whose plot has no
-pronouns.
+A plain model of the rules works out the text that the game should print, and the two are compared
+exactly:
+- on random orders and all of the flawless ones, for the transcript, `why`, `stage`, the note and
+  the requests
+- on made-up lines and operas, which reach protests and endings that the script can't
+- on drawn sessions that mix pages, refused batches, `undo`, `again` and questions, after each
+  command
+
+The model reads the same script as the game, so nothing checks that a line's prose suits its verb.
+
+Every one of the 362,880 orders is played through the built program, and has to end in a note whose
+plot has no pronouns.
