@@ -76,6 +76,9 @@ pub spec fn is_capitalized(sentence: [u8], text: [u8]) -> Bool {
 pub fn Line.deed(self, meanings: [Candidate]) -> Deed {
   claim is_called_for(result, @verb, meanings)
 
+  // The line's first singer is the one who acts. The stage's rules about the dead rely on this.
+  claim meanings.first_where(meaning => meaning is :singer(_)) == :singer(result.actor())
+
   singers = meanings.filter_map(meaning => if meaning is :singer(singer) { singer } else { none })
   props = meanings.filter_map(meaning => if meaning is :prop(prop) { prop } else { none })
   match (@verb, singers[..], props[..]) {
