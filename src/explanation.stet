@@ -32,18 +32,18 @@ fn reasons(beat: Beat) -> List<Text> {
 }
 
 fn reason(binding: Binding) -> Text {
-  // It names whoever the singers took the reference to mean, or says that there was nobody.
-  claim result.starts_with(match Reading.reference(binding).meaning() {
-    some(meaning) => "\"{binding.reference.words}\" is {meaning.title()} (in "
-    none => "\"{binding.reference.words}\" has no possible meaning."
-  })
-
-  // It cites the mention that was taken, and ends with those that were set aside.
+  // It names whoever the singers took the reference to mean and cites that mention, or says that
+  // there was nobody. Then come those who were set aside, and nothing else.
+  spec quoted = "\"{binding.reference.words}\""
   spec kind = binding.reference.sought.name
-  claim result.ends_with(match binding.antecedent?.place {
-    some(place) => " (in {place.label()}), the most recently mentioned {kind}{apart(binding)}."
-    none => " No {kind} has been mentioned{apart(binding)}."
-  })
+  claim match (Reading.reference(binding).meaning(), binding.antecedent?.place) {
+    (some(meaning), some(place)) => result
+      == "{quoted} is {meaning.title()} (in {place.label()}), "
+        + "the most recently mentioned {kind}{apart(binding)}."
+    (none, none) =>
+      result == "{quoted} has no possible meaning. No {kind} has been mentioned{apart(binding)}."
+    else => false
+  }
 
   words = "\"{binding.reference.words}\""
   noun = binding.reference.sought.name
@@ -61,7 +61,8 @@ fn apart(binding: Binding) -> Text {
   claim match (binding.passed_over, binding.ruled_out.is_empty()) {
     (none, true) => result == ""
     (none, false) => result == ", apart from {prose.series(in_line)}"
-    (some(mention), true) => result == ", apart from {cited(mention)}, whom \"other\" passes over"
+    (some(Mention { candidate, place }), true) =>
+      result == ", apart from {candidate.title()} (in {place.label()}), whom \"other\" passes over"
     (some(_), false) => true
   }
 
