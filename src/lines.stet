@@ -42,7 +42,11 @@ pub fn Line.named(self) -> List<Candidate> {
 }
 
 // The line as it's written.
-pub fn Line.text(self) -> Text { @fill(@parts.map(part => "{part.phrase.words()}")) }
+pub fn Line.text(self) -> Text {
+  claim is_capitalized(result, interleaved(@parts.map(part => "{part.phrase.words()}"), @parts))
+
+  @fill(@parts.map(part => "{part.phrase.words()}"))
+}
 
 // The line with other words in the place of each phrase.
 pub fn Line.fill(self, phrases: [Text]) -> Text {
