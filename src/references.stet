@@ -25,6 +25,17 @@ claim every reference: Reference {
   reference.says_other == (reference is :other_man | :other_one)
 }
 
+// The other claims go by a reference's case, but the script and the player go by its words.
+claim every reference: Reference {
+  reference.says_other == reference.words.starts_with("the other ") and match reference.words {
+    "he" | "him" | "the other man" => reference.sought is :man
+    "she" | "her" => reference.sought is :woman
+    "the other one" => reference.sought is :singer
+    "it" => reference.sought is :prop
+    else => false
+  }
+}
+
 // `in_line` holds those who already have a part in the line, so "he stabs him" takes two men.
 pub fn Reference.fits(self, candidate: Candidate, in_line: [Candidate]) -> Bool {
   claim result
