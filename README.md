@@ -99,7 +99,8 @@ exactly:
 - on drawn sessions that mix pages, refused batches, `undo`, `again` and questions, after each
   command
 
-The model reads the same script as the game, so nothing checks that a line's prose suits its verb.
+The model reads the same script as the game, so another test checks that each line's prose tells the
+deed that the singers act on.
 
 Every one of the 362,880 orders is played through the built program, and has to end in a note whose
 plot has no pronouns.
