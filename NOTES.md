@@ -1,7 +1,16 @@
 # Notes
 
 ## Open questions about the spec
-None.
+1. Should every pronoun be able to change its meaning? The spec says that "every he, she and it
+   attaches to someone new". Five of the script's 32 references never do, because they follow a name
+   on their own page: "him" in F2, "he" in F3 and H2, "she" in G2 and "it" in A2. Freeing them would
+   mean rewriting those pages, and would change which orders are flawless.
+2. Should a remark count as a mention? It doesn't now. After `f b h a`, the player reads "Orlando
+   has been robbed of the dagger!", and the next word, "He", is Tonio. If remarks counted, it would
+   be Orlando, and a pronoun would depend on what happened on stage as well as on the pages.
+3. Should a word that's spelled with A to I hand pages back? It does now, so that `fbh` works, but
+   then `hi` performs H and I, and takes two `undo`s to take back. The alternative is to require
+   spaces or commas between pages.
 
 ## Rules that must always hold
 1. Each page is performed exactly once, in the order that I handed it back.

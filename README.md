@@ -31,7 +31,8 @@ After `f`, page B has Tonio give the ring to Lucinda. But type `f g b`, and it g
             !! Tonio protests: "But I don't have the elixir!"
 
 A pronoun takes the most recently mentioned man, woman or prop that isn't already in its line. A
-reference with no possible meaning is flagged with `??`, and its line is not acted on.
+reference with no possible meaning is flagged with `??`, and its line is not acted on. Only the
+numbered lines count as mentions, and not the protests and remarks below them.
 
 Where a line already has a singer, "the other one" takes the most recently mentioned singer who
 isn't in the line. Where it has none yet, it passes over the latest singer, and takes the one
@@ -86,8 +87,9 @@ joining of lists, the cast's names, the lines' labels and the words for each pro
 
 ## What's only tested
 - Reading the commands and the script, and all that the proofs above take on trust.
-- What's printed as pages are handed back, including the note that follows the last one.
-- The note's title and genre, and the words of its last curtain and of `stage`.
+- What's printed as pages are handed back, including the flags, the protests and the note that
+  follows the last page.
+- The note's title, genre and last curtain, and what `stage`, `pages` and `requests` print.
 - Which protest is made when several are true.
 - Which requests a performance grants, and that each of them can be granted.
 
