@@ -68,8 +68,8 @@ pub fn perform(order: RunningOrder) -> Performance {
   var scenes = List<Scene>(), mentions = List<Mention>(), stage = Stage.new()
   for page in order.pages {
     invariant mentions == said_in(beats_of(scenes))
-    invariant is_all_read_right(beats_of(scenes))
-    invariant leads_to(beats_of(scenes), stage)  // The stage carries over from page to page.
+    invariant is_all_read_right(beats_of(scenes))  // Each page is read after those before it.
+    invariant leads_to(beats_of(scenes), stage)    // The stage carries over from page to page.
 
     var beats = List<Beat>()
     for at, line in page.lines() {
