@@ -1,16 +1,7 @@
 # Notes
 
 ## Open questions about the spec
-1. Should every pronoun be able to change its meaning? The spec says that "every he, she and it
-   attaches to someone new". Five of the script's 32 references never do, because they follow a name
-   on their own page: "him" in F2, "he" in F3 and H2, "she" in G2 and "it" in A2. Freeing them would
-   mean rewriting those pages, and would change which orders are flawless.
-2. Should a remark count as a mention? It doesn't now. After `f b h a`, the player reads "Orlando
-   has been robbed of the dagger!", and the next word, "He", is Tonio. If remarks counted, it would
-   be Orlando, and a pronoun would depend on what happened on stage as well as on the pages.
-3. Should a word that's spelled with A to I hand pages back? It does now, so that `fbh` works, but
-   then `hi` performs H and I, and takes two `undo`s to take back. The alternative is to require
-   spaces or commas between pages.
+None.
 
 ## Rules that must always hold
 1. Each page is performed exactly once, in the order that I handed it back.
@@ -22,10 +13,16 @@
 7. "The other one" is never flagged when its line already has a singer and a singer outside that
    line has been mentioned.
 8. Every request can be granted.
+9. The outlook is true. It counts exactly the orders that would really grant the request, and
+   looking ahead grants nothing.
+10. From any position, with an aim, if I rewind when there's no way and then follow each hint, the
+    finished performance grants that request.
+11. A request is marked `[x]` only if an unhelped performance granted it.
 
 ## Other rules
 - What "fits" is grammar alone: "he" fits a man, "she" a woman and "it" a prop, and nobody plays two
   parts in one line. A pronoun doesn't look ahead for a meaning that would make its line possible.
+- A pronoun that follows a name on its own page may mean the same in every order. Five do.
 - When a page is taken back, the performance is worked out afresh, as if that page had never been
   handed back.
 - A reference with no meaning puts nobody in its line.
@@ -49,11 +46,26 @@
 - An impossible line gets one protest. The first of these that applies is made: the one who acts is
   dead, the prop is the wrong one, it isn't held, the other singer is dead, and then the rest. At a
   wedding, the one who acts objects first, and being married comes before not being in love.
+- No order brings up "I am married already!" or "Stab someone? With...?", and none has to.
 - A remark follows a theft, a death, a dose, a pardon, and a love that's declared again, replaced by
   a declaration or ended by spurning.
 - The note's three acts tell only what happened. Protested and flagged lines are listed after them.
 - If a batch of pages has one that was already handed back, or has one twice, none of it is taken.
-- Pages may be typed in either case, with spaces, commas or nothing between them. An empty line
-  shows the help, and the end of the input quits.
+- Pages may be typed in either case, with spaces, commas or nothing between them, so a word such as
+  `hi` hands pages back. An empty line shows the help, and the end of the input quits.
 - Only a complete performance grants a request, which then stays granted until the program ends.
   Nothing is saved.
+- An order that grants a request is a way for it, even if the request was granted earlier.
+- The aim lasts through `undo`, `again` and being granted, and so does one that `hint` chose.
+  Anything after `aim` but one name or `off` is refused with the seven names, and leaves the aim.
+- While there's an aim, its outlook is the last line after a batch that's taken, an `undo` that takes
+  a page back, and `again`. A refused batch gets none.
+- `hint` names the earliest letter in a tie. If there's no way, or no page left, it prints the
+  outlook, which doesn't count as help. With no aim and every request granted, it just says so.
+- `rewind` names the pages in the order that they were performed. With no aim, or with a way left,
+  it changes nothing, and only says why.
+- A performance is helped if `hint` has named a page since the last `again`, or since the start,
+  whether or not the hint was followed. `undo`, `rewind` and a change of aim don't clear that.
+- Every request that a helped performance newly grants is marked `[h]`, and counts as granted. When
+  an unhelped one later grants it, it becomes `[x]` and is announced again. An `[x]` never changes.
+- No answer takes over two seconds. Nothing looks ahead until the player aims or asks for a hint.
