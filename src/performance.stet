@@ -1,5 +1,5 @@
 // Reads the pages aloud in their running order, and has the singers act on each line.
-part performance_rules
+part performance_rules, rehearsal
 
 import ./cast { Candidate, Singer }
 import ./lines { Line, Phrase, is_called_for }
@@ -51,6 +51,11 @@ pub type Performance {
   pub readonly stage: Stage = Stage.new(),
 }
 
+// What has happened at least once, and can't be told from the stage.
+pub data Incidents { has_flag: Bool = false, has_protest: Bool = false, has_revival: Bool = false }
+
+pub fn Incidents.is_flawless(self) -> Bool { not @has_flag and not @has_protest }
+
 // Nothing is kept from one performance to the next, so every reference is resolved afresh.
 pub fn perform(order: RunningOrder) -> Performance {
   claim result.scenes.map(scene => scene.page) == order.pages
@@ -93,6 +98,15 @@ pub fn Performance.beats(self) -> List<Beat> {
   @scenes.flat_map(scene => scene.beats)
 }
 
+pub fn Performance.incidents(self) -> Incidents {
+  beats = @beats()
+  Incidents {
+    has_flag: beats.any(beat => beat.is_flagged()),
+    has_protest: beats.any(beat => beat.is_protested()),
+    has_revival: beats.any(beat => beat.outcome is some(:done(some(:revives(_))))),
+  }
+}
+
 // Everything that has been mentioned, with the most recent first.
 pub fn Performance.by_recency(self) -> List<Candidate> {
   var candidates = List<Candidate>()
@@ -109,12 +123,14 @@ fn perform_line(line: Line, place: Place, edit mentions: List<Mention>, edit sta
   claim if result.is_flagged() or result.is_protested() { identical(stage, old stage) }
 
   readings = read_aloud(line, place, edit mentions)
-  if readings.any(reading => reading.meaning() is none) {
-    return Beat { place, line, readings, outcome: none }
-  }
+  outcome = act_out(line, readings, edit stage)
+  Beat { place, line, readings, outcome }
+}
 
-  deed = line.deed(readings.filter_map(reading => reading.meaning()))
-  Beat { place, line, readings, outcome: stage.act(deed) }
+// Returns none if the line is flagged.
+fn act_out(line: Line, readings: [Reading], edit stage: Stage) -> Outcome? {
+  if readings.any(reading => reading.meaning() is none) { return none }
+  stage.act(line.deed(readings.filter_map(reading => reading.meaning())))
 }
 
 // Whatever the narrator says is a mention, by name or not, even if the line comes to nothing.

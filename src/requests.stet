@@ -1,5 +1,6 @@
 // Endings that the audience hopes for, which give the player something to aim at.
-import ./performance { Performance }
+import ./performance { Incidents, Performance }
+import ./stage { Stage }
 
 // The easiest come first.
 pub table Request | wish: Str {
@@ -14,13 +15,16 @@ pub table Request | wish: Str {
 
 // Judges a performance of all the pages.
 pub fn Request.is_granted_by(self, show: Performance) -> Bool {
-  beats = show.beats()
-  stage = show.stage
-  is_flawless = not beats.any(beat => beat.is_flagged() or beat.is_protested())
+  @is_met_by(show.stage, show.incidents())
+}
+
+// Judges how a performance or a rehearsal ended.
+pub fn Request.is_met_by(self, stage: Stage, incidents: Incidents) -> Bool {
+  is_flawless = incidents.is_flawless()
   match self {
     :priest => stage.spouses.size > 0
-    :prompter => not beats.any(beat => beat.is_flagged())
-    :doctor => beats.any(beat => beat.outcome is some(:done(some(:revives(_)))))
+    :prompter => not incidents.has_flag
+    :doctor => incidents.has_revival
     :conductor => is_flawless
     :children => is_flawless and stage.dead.size == 0
     :critic => is_flawless and stage.dead.has(:tonio)
