@@ -267,3 +267,14 @@ pub fn Model.requests(self) -> List<(Text, Bool)> {
     ),
   ]
 }
+
+// For each request, how many orders begin with these pages and grant it. It tries every one.
+pub fn model_ways(start: [Page]) -> List<Int> {
+  loose = Page.all.filter(page => not start.has(page))
+  if loose.is_empty() {
+    return model_of(start).requests().map(((_, is_granted)) => if is_granted { 1 } else { 0 })
+  }
+
+  branches = loose.map(page => model_ways(start + [page]))
+  List.filled_by(branches[0].size, at => branches.sum(ways => ways[at]))
+}
