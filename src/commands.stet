@@ -1,9 +1,13 @@
 // Reads what the player types.
 import ./performance { Place }
+import ./requests { Request }
 import ./script { Page }
 
 // What the player asks about.
 pub type Passage = last_page | page(Page) | line(Place)
+
+// What follows the word "aim".
+pub type Aim = at(Request) | off | unknown
 
 pub type Command =
   | hand_back(List<Page>)
@@ -12,6 +16,8 @@ pub type Command =
   | stage
   | note
   | requests
+  | outlooks
+  | aim(Aim)
   | undo
   | again
   | help
@@ -28,6 +34,8 @@ pub fn parse(line: Str) -> Command? {
     ["stage"] => :stage
     ["note"] => :note
     ["requests"] => :requests
+    ["aim"] => :outlooks
+    ["aim", ..] => :aim(parse_aim(words[1..]))
     ["undo"] => :undo
     ["again"] => :again
     [] | ["help" | "?"] => :help
@@ -41,6 +49,14 @@ fn parse_passage(label: Str) -> Passage? {
   page = try Page.from_name(label.first_bytes(1))
   if label.size == 1 { return :page(page) }
   :line(Place { page, line_number: try label[1..].to_int() })
+}
+
+fn parse_aim(words: [Str]) -> Aim {
+  match words {
+    ["off"] => :off
+    [name] if Request.from_name(name) is some(request) => :at(request)
+    else => :unknown
+  }
 }
 
 fn parse_pages(letters: Str) -> List<Page>? {

@@ -1,8 +1,9 @@
 // Answers each of the player's commands.
 import ./affairs
 import ./cast { Prop, Singer }
-import ./commands { Command, Passage }
+import ./commands { Aim, Command, Passage }
 import ./explanation
+import ./outlook
 import ./performance { Performance, perform }
 import ./program_note
 import ./prose
@@ -18,6 +19,8 @@ const help = """
     stage         see who holds, loves and has forgiven what
     note          read the program note, once every page has been performed
     requests      see which endings the audience is hoping for
+    aim           count the ways that are left to grant each request
+    aim critic    aim at a request, and follow its ways as you play (or aim off)
     undo, again   take back the last page, or all of them
     help, quit
 
@@ -32,6 +35,7 @@ const nothing_performed = "No page has been handed back yet."
 pub type Game {
   order: RunningOrder = RunningOrder.new(),
   granted: Set<Request> = Set(),  // by any performance since the program started
+  aim: Request? = none,
   pub readonly is_over: Bool = false,
 }
 
@@ -85,13 +89,15 @@ pub fn Game.respond(edit self, line: Str) -> List<Text> {
     :note if @order.is_complete() => program_note.write(perform(@order))
     :note => ["The printer is waiting for the rest of the plot.", @progress()]
     :requests => Request.all.flat_map(request => @checkbox(request))
+    :outlooks => Request.all.map(request => outlook.describe(request, @order))
+    :aim(aim) => [@take_aim(aim)]
     :undo => {
       page = @order.take_back() else return [nothing_performed]
-      ["Page {page.letter} blows away again, and everyone forgets it.", @progress()]
+      ["Page {page.letter} blows away again, and everyone forgets it."] + @position()
     }
     :again => {
       @order = RunningOrder.new()
-      ["Another gust! The singers go back to their places.", @progress()]
+      ["Another gust! The singers go back to their places."] + @position()
     }
     :help => help_rows()
     :quit => {
@@ -126,7 +132,7 @@ fn Game.hand_back(edit self, pages: [Page]) -> List<Text> {
   show = perform(@order)
   var parts = show.scenes[already_read..].map(scene => transcript.performed(scene))
   if @order.is_complete() { parts += [program_note.write(show), @grant_requests(show)] }
-  prose.blocks(parts + [[@progress()]])
+  prose.blocks(parts + [@position()])
 }
 
 fn Game.grant_requests(edit self, show: Performance) -> List<Text> {
@@ -145,6 +151,20 @@ fn Game.grant_requests(edit self, show: Performance) -> List<Text> {
 
 fn Game.checkbox(self, request: Request) -> List<Text> {
   prose.paragraph(if @granted.has(request) { "  [x] " } else { "  [ ] " }, request.wish)
+}
+
+fn Game.take_aim(edit self, aim: Aim) -> Text {
+  match aim {
+    :at(request) => {
+      @aim = request
+      outlook.describe(request, @order)
+    }
+    :off => {
+      @aim = none
+      "You aren't aiming at any request now."
+    }
+    :unknown => "You can aim at {prose.series(Request.all.map(request => "{request.name}"), "or")}."
+  }
 }
 
 // If the page or line has been performed, the answer is the explanation of just that.
@@ -198,6 +218,12 @@ fn Game.describe_stage(self) -> List<Text> {
 fn Game.loose_pages(self) -> List<Text> {
   if @order.is_complete() { return [@progress()] }
   @order.loose().flat_map(page => transcript.written(page))
+}
+
+// Ends the reply to each change of the order.
+fn Game.position(self) -> List<Text> {
+  request = @aim else return [@progress()]
+  [@progress(), outlook.describe(request, @order)]
 }
 
 fn Game.progress(self) -> Text {

@@ -1,6 +1,6 @@
 import random
 import ./helpers { expect_in_order, flat }
-import ./model { model_of }
+import ./model { flawless_orders, model_of }
 import ./model_text { checkbox_text, note_text, performed_text, stage_text, text_of, why_text }
 import ./stage { Stage }
 import ./wording
@@ -230,12 +230,6 @@ test "the transcript, the stage, why, the note and the requests agree with the m
   rng.shuffle(edit pages)
   if starts_well { pages.sort_by(page => page != :f) }
   expect_agreement(pages)
-}
-
-fn flawless_orders(start: [Page]) -> List<List<Page>> {
-  if model_of(start).lines.any(line => line.verdict != :done) { return [] }
-  if start.size == Page.all.size { return [copy start] }
-  Page.all.filter(page => not start.has(page)).flat_map(page => flawless_orders(start + [page]))
 }
 
 // Random orders are almost never flawless, so these are searched for.

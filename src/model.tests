@@ -278,3 +278,9 @@ pub fn model_ways(start: [Page]) -> List<Int> {
   branches = loose.map(page => model_ways(start + [page]))
   List.filled_by(branches[0].size, at => branches.sum(ways => ways[at]))
 }
+
+pub fn flawless_orders(start: [Page]) -> List<List<Page>> {
+  if model_of(start).lines.any(line => line.verdict != :done) { return [] }
+  if start.size == Page.all.size { return [copy start] }
+  Page.all.filter(page => not start.has(page)).flat_map(page => flawless_orders(start + [page]))
+}

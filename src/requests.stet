@@ -13,6 +13,8 @@ pub table Request | wish: Str {
   mother          | "Tonio's mother wants a flawless night that leaves Tonio and Lucinda alive and wed."
 }
 
+pub fn Request.title(self) -> Text { @name[..1].upper_ascii() + @name[1..] }
+
 // Judges a performance of all the pages.
 pub fn Request.is_granted_by(self, show: Performance) -> Bool {
   @is_met_by(show.stage, show.incidents())

@@ -1,7 +1,7 @@
 // Plays a drawn mix of commands, and compares every reply with a plain version of the game.
 import random
 import ./game { Game }
-import ./model { model_of }
+import ./model { flawless_orders, model_of }
 import ./model_text {
   checkbox_text, lines_on, note_text, performed_text, stage_text, text_of, why_text, written_text,
 }
@@ -17,10 +17,33 @@ table Favorite | pages: Str {
   comedy       | "fbihedagc"
 }
 
+// The model is too slow to count the other requests' ways. Those for these four are all flawless.
+table Aim   | title: Str  | wish_number: Size {
+  conductor | "Conductor" | 3
+  children  | "Children"  | 4
+  critic    | "Critic"    | 5
+  mother    | "Mother"    | 6
+}
+
+// Each flawless order, and whether it grants each request.
+const flawless: List<(List<Page>, List<Bool>)> =
+  flawless_orders([]).map(pages => (pages, model_of(pages).requests().map(request => request.1)))
+
+fn ways_for(aim: Aim, start: [Page]) -> Int {
+  flawless.count(((pages, grants)) => pages[..start.size] == start and grants[aim.wish_number])
+}
+
+fn ways_text(count: Int) -> Text {
+  if count == 1 { "1 way" } else { "{count} ways" }
+}
+
 type Step =
   | hand_back(Batch)  // It's often refused.
   | hand_back_loose(seed: u8, is_all: Bool)
   | start_over_with(Favorite)
+  | aim(Aim)
+  | aim_off
+  | aim_at_nobody
   | undo
   | again
   | why
@@ -33,7 +56,12 @@ type Step =
 type Steps = List<Step> where it.size <= 30
 
 // The real game, and beside it all that the plain one remembers.
-type Session { game: Game = Game.new(), order: List<Page> = [], granted: List<Text> = [] }
+type Session {
+  game: Game = Game.new(),
+  order: List<Page> = [],
+  granted: List<Text> = [],
+  aim: Aim? = none,
+}
 
 test "every reply in a drawn session is the model's" (steps: Steps) {
   var session = Session {}
@@ -81,16 +109,28 @@ fn Session.play(edit self, step: Step) {
       @play(:again)
       @hand_back(favorite.pages.char_list().filter_map(letter => Page.from_name("{letter}")))
     }
+    :aim(aim) => {
+      @aim = aim
+      @expect_reply("aim {aim.name}", @outlook())
+    }
+    :aim_off => {
+      @aim = none
+      @expect_reply("aim off", "You aren't aiming at any request now.\n")
+    }
+    :aim_at_nobody => @expect_reply(
+      "aim tenor",
+      "You can aim at priest, prompter, doctor, conductor, children, critic or mother.\n",
+    )
     :undo => match @order.pop() {
       some(page) => @expect_reply(
         "undo",
-        "Page {page.letter} blows away again, and everyone forgets it.\n{@progress()}",
+        "Page {page.letter} blows away again, and everyone forgets it.\n{@position()}",
       )
       none => @expect_reply("undo", "No page has been handed back yet.\n")
     }
     :again => {
       @order = []
-      @expect_reply("again", "Another gust! The singers go back to their places.\n{@progress()}")
+      @expect_reply("again", "Another gust! The singers go back to their places.\n{@position()}")
     }
     :why => match @order.last() {
       some(page) => @expect_reply("why", @why(page, none))
@@ -151,7 +191,7 @@ fn Session.hand_back(edit self, batch: [Page]) {
     ]
   }
 
-  @expect_reply(letters(batch), (blocks + [@progress()]).join("\n"))
+  @expect_reply(letters(batch), (blocks + [@position()]).join("\n"))
 }
 
 fn Session.why(self, page: Page, number: Int?) -> Text {
@@ -183,6 +223,24 @@ fn Session.progress(self) -> Text {
     9 => "Every page has been performed. Type again for a new order.\n"
     else => "Performed: {letters(@order)}. In the orchestra: {letters(@loose())}.\n"
   }
+}
+
+fn Session.position(self) -> Text { @progress() + @outlook() }
+
+// The position of the earliest page after which the aim had no way.
+fn Session.lost_at(self, aim: Aim) -> Size? {
+  List.filled_by(@order.size, at => ways_for(aim, @order[..at + 1])).find(0)
+}
+
+fn Session.outlook(self) -> Text {
+  aim = @aim else return ""
+  if @lost_at(aim) is some(at) {
+    pages = if at == @order.size - 1 { "1 page" } else { "{@order.size - at} pages" }
+    return "{aim.title}: no way since page {@order[at].letter}. Take back {pages}.\n"
+  }
+
+  if @loose().is_empty() { return "{aim.title}: granted by this order.\n" }
+  "{aim.title}: {ways_text(ways_for(aim, @order))}.\n"
 }
 
 fn letters(pages: [Page]) -> Text { pages.map(page => page.letter).join(" ") }

@@ -1,0 +1,38 @@
+// Says how near a request is, from the pages that have been handed back.
+import ./requests { Request }
+import ./running_order { RunningOrder }
+import ./script { Page }
+import ./ways
+
+pub type Outlook =
+  | ways(Int)
+  | granted
+  | lost(to_take_back: List<Page>)  // There has been no way since the first of them.
+
+pub fn of(request: Request, order: RunningOrder) -> Outlook {
+  count = ways.count(request, order.pages)
+  if count > 0 {
+    return if order.is_complete() { :granted } else { :ways(count) }
+  }
+
+  for kept in reverse 0..order.pages.size {
+    if ways.count(request, order.pages[..kept]) > 0 { return :lost(order.pages[kept..]) }
+  }
+
+  panic("every request can be granted")
+}
+
+pub fn describe(request: Request, order: RunningOrder) -> Text {
+  title = request.title()
+  match of(request, order) {
+    :ways(count) => "{title}: {ways_text(count)}."
+    :granted => "{title}: granted by this order."
+    :lost(pages) =>
+      "{title}: no way since page {pages[0].letter}. Take back {pages.size.with_noun("page")}."
+  }
+}
+
+// Unlike `with_noun`, this writes no commas.
+fn ways_text(count: Int) -> Text {
+  if count == 1 { "1 way" } else { "{count} ways" }
+}

@@ -1,0 +1,50 @@
+// Plays the commands that look ahead.
+import ./game { Game }
+
+fn Game.say(edit self, line: Str) -> Text { @respond(line).join("\n") }
+
+// The rest of the reply is as it would be with no aim.
+fn Game.last_row(edit self, line: Str) -> Text { @respond(line).last() else panic("no reply") }
+
+test "aim alone prints every outlook, and changes nothing" {
+  var game = Game.new()
+  expect game.say("aim") == """
+    Priest: 69639 ways.
+    Prompter: 10080 ways.
+    Doctor: 2674 ways.
+    Conductor: 41 ways.
+    Children: 5 ways.
+    Critic: 2 ways.
+    Mother: 10 ways.
+    """
+  expect game.say("requests").count("[ ]") == 7
+  expect game == Game.new()
+}
+
+test "a complete order has either granted a request or lost it, whatever was granted before" {
+  var game = Game.new()
+  for line in ["fhibgceda", "again", "fbihedagc"] { _ = game.say(line) }
+  expect game.say("aim") == """
+    Priest: granted by this order.
+    Prompter: granted by this order.
+    Doctor: granted by this order.
+    Conductor: granted by this order.
+    Children: granted by this order.
+    Critic: no way since page B. Take back 8 pages.
+    Mother: granted by this order.
+    """
+}
+
+test "the aim's outlook follows each change of the order" {
+  var game = Game.new()
+  expect game.say("AIM Critic") == "Critic: 2 ways."
+  expect game.say("undo") == "No page has been handed back yet."
+  expect game.last_row("f b e") == "Critic: no way since page B. Take back 2 pages."
+  expect game.last_row("undo") == "Critic: no way since page B. Take back 1 page."
+  expect game.last_row("again") == "Critic: 2 ways."
+  expect game.last_row("f h i b e") == "Critic: 1 way."
+  expect game.last_row("g c d a") == "Critic: granted by this order."
+  expect game.last_row("again") == "Critic: 2 ways."
+  _ = game.say("aim off")
+  expect game.last_row("f") == "Performed: F. In the orchestra: A B C D E G H I."
+}
