@@ -18,6 +18,7 @@ pub type Command =
   | requests
   | outlooks
   | aim(Aim)
+  | rewind
   | undo
   | again
   | help
@@ -36,6 +37,7 @@ pub fn parse(line: Str) -> Command? {
     ["requests"] => :requests
     ["aim"] => :outlooks
     ["aim", ..] => :aim(parse_aim(words[1..]))
+    ["rewind"] => :rewind
     ["undo"] => :undo
     ["again"] => :again
     [] | ["help" | "?"] => :help

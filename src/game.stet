@@ -21,6 +21,7 @@ const help = """
     requests      see which endings the audience is hoping for
     aim           count the ways that are left to grant each request
     aim critic    aim at a request, and follow its ways as you play (or aim off)
+    rewind        take back just enough pages to have a way to your aim again
     undo, again   take back the last page, or all of them
     help, quit
 
@@ -91,9 +92,10 @@ pub fn Game.respond(edit self, line: Str) -> List<Text> {
     :requests => Request.all.flat_map(request => @checkbox(request))
     :outlooks => Request.all.map(request => outlook.describe(request, @order))
     :aim(aim) => [@take_aim(aim)]
+    :rewind => @rewind()
     :undo => {
       page = @order.take_back() else return [nothing_performed]
-      ["Page {page.letter} blows away again, and everyone forgets it."] + @position()
+      [blown_away([page])] + @position()
     }
     :again => {
       @order = RunningOrder.new()
@@ -164,6 +166,18 @@ fn Game.take_aim(edit self, aim: Aim) -> Text {
       "You aren't aiming at any request now."
     }
     :unknown => "You can aim at {prose.series(Request.all.map(request => "{request.name}"), "or")}."
+  }
+}
+
+fn Game.rewind(edit self) -> List<Text> {
+  request = @aim else return ["You aren't aiming at any request, so nothing was taken back."]
+  match outlook.of(request, @order) {
+    :ways(_) => ["There is still a way to please the {request.name}, so nothing was taken back."]
+    :granted => ["This order already pleases the {request.name}, so nothing was taken back."]
+    :lost(pages) => {
+      for _ in pages { _ = @order.take_back() }
+      [blown_away(pages)] + @position()
+    }
   }
 }
 
@@ -238,6 +252,15 @@ fn Game.progress(self) -> Text {
 fn Game.farewell(self) -> Text {
   if @order.is_complete() { return "The audience folds up its chairs." }
   "Rain stops the opera, with {@order.loose().size.with_noun("page", "pages")} unread."
+}
+
+fn blown_away(pages: [Page]) -> Text {
+  names = prose.series(pages.map(page => "{page.letter}"))
+  if pages.size == 1 {
+    return "Page {names} blows away again, and everyone forgets it."
+  }
+
+  "Pages {names} blow away again, and everyone forgets them."
 }
 
 fn letters(pages: [Page]) -> Text { pages.map(page => page.letter).join(" ") }

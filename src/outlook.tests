@@ -48,3 +48,39 @@ test "the aim's outlook follows each change of the order" {
   _ = game.say("aim off")
   expect game.last_row("f") == "Performed: F. In the orchestra: A B C D E G H I."
 }
+
+test "rewind takes back as many pages as the outlook says, just as undo would" {
+  var game = Game.new()
+  for line in ["aim critic", "f b e"] { _ = game.say(line) }
+  var undone = copy game
+  for _ in 0..2 { _ = undone.say("undo") }
+  expect game.say("Rewind") == """
+    Pages B and E blow away again, and everyone forgets them.
+    Performed: F. In the orchestra: A B C D E G H I.
+    Critic: 2 ways.
+    """
+  expect game == undone
+}
+
+test "rewind can take back every page" {
+  var game = Game.new()
+  for line in ["abcdefghi", "aim mother"] { _ = game.say(line) }
+  expect game.say("rewind") == """
+    Pages A, B, C, D, E, F, G, H and I blow away again, and everyone forgets them.
+    In the orchestra: A B C D E F G H I.
+    Mother: 10 ways.
+    """
+}
+
+test "with no aim, or with a way left, rewind changes nothing and says why" {
+  (aim, pages, reason) = each(
+    ("aim off", "f b", "You aren't aiming at any request"),
+    ("aim critic", "f", "There is still a way to please the critic"),
+    ("aim critic", "fhibgceda", "This order already pleases the critic"),
+  )
+  var game = Game.new()
+  for line in [aim, pages] { _ = game.say(line) }
+  before = copy game
+  expect game.say("rewind") == "{reason}, so nothing was taken back."
+  expect game == before
+}

@@ -1,7 +1,7 @@
 // Plays a drawn mix of commands, and compares every reply with a plain version of the game.
 import random
 import ./game { Game }
-import ./model { flawless_orders, model_of }
+import ./model { flawless_orders, model_of, series }
 import ./model_text {
   checkbox_text, lines_on, note_text, performed_text, stage_text, text_of, why_text, written_text,
 }
@@ -44,6 +44,7 @@ type Step =
   | aim(Aim)
   | aim_off
   | aim_at_nobody
+  | rewind
   | undo
   | again
   | why
@@ -121,6 +122,7 @@ fn Session.play(edit self, step: Step) {
       "aim tenor",
       "You can aim at priest, prompter, doctor, conductor, children, critic or mother.\n",
     )
+    :rewind => @rewind()
     :undo => match @order.pop() {
       some(page) => @expect_reply(
         "undo",
@@ -192,6 +194,30 @@ fn Session.hand_back(edit self, batch: [Page]) {
   }
 
   @expect_reply(letters(batch), (blocks + [@position()]).join("\n"))
+}
+
+fn Session.rewind(edit self) {
+  aim = @aim else {
+    @expect_reply("rewind", "You aren't aiming at any request, so nothing was taken back.\n")
+    return
+  }
+
+  at = @lost_at(aim) else {
+    reason = if @loose().is_empty() {
+      "This order already pleases"
+    } else {
+      "There is still a way to please"
+    }
+
+    @expect_reply("rewind", "{reason} the {aim.name}, so nothing was taken back.\n")
+    return
+  }
+
+  gone = @order.split_off(at).map(page => "{page.letter}")
+  @expect_reply("rewind", match gone {
+    [page] => "Page {page} blows away again, and everyone forgets it.\n{@position()}"
+    else => "Pages {series(gone)} blow away again, and everyone forgets them.\n{@position()}"
+  })
 }
 
 fn Session.why(self, page: Page, number: Int?) -> Text {
