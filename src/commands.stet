@@ -18,6 +18,7 @@ pub type Command =
   | requests
   | outlooks
   | aim(Aim)
+  | hint
   | rewind
   | undo
   | again
@@ -37,6 +38,7 @@ pub fn parse(line: Str) -> Command? {
     ["requests"] => :requests
     ["aim"] => :outlooks
     ["aim", ..] => :aim(parse_aim(words[1..]))
+    ["hint"] => :hint
     ["rewind"] => :rewind
     ["undo"] => :undo
     ["again"] => :again

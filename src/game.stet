@@ -21,6 +21,7 @@ const help = """
     requests      see which endings the audience is hoping for
     aim           count the ways that are left to grant each request
     aim critic    aim at a request, and follow its ways as you play (or aim off)
+    hint          ask which page leaves your aim the most ways
     rewind        take back just enough pages to have a way to your aim again
     undo, again   take back the last page, or all of them
     help, quit
@@ -92,6 +93,7 @@ pub fn Game.respond(edit self, line: Str) -> List<Text> {
     :requests => Request.all.flat_map(request => @checkbox(request))
     :outlooks => Request.all.map(request => outlook.describe(request, @order))
     :aim(aim) => [@take_aim(aim)]
+    :hint => @hint()
     :rewind => @rewind()
     :undo => {
       page = @order.take_back() else return [nothing_performed]
@@ -167,6 +169,17 @@ fn Game.take_aim(edit self, aim: Aim) -> Text {
     }
     :unknown => "You can aim at {prose.series(Request.all.map(request => "{request.name}"), "or")}."
   }
+}
+
+fn Game.hint(edit self) -> List<Text> {
+  request = @aim
+    else Request.all.first_where(request => not @granted.has(request))
+    else return ["All the requests have been granted."]
+  chosen: List<Text> = if @aim is none { ["Aiming at the {request.name}."] } else { [] }
+  @aim = request
+
+  hint = outlook.hint(request, @order) else return chosen + [outlook.describe(request, @order)]
+  chosen + [hint.advice()]
 }
 
 fn Game.rewind(edit self) -> List<Text> {

@@ -32,6 +32,21 @@ pub fn describe(request: Request, order: RunningOrder) -> Text {
   }
 }
 
+pub data Hint { page: Page, ways: Int }
+
+// The next page that leaves the most ways, or none if there's no way or no page left.
+pub fn hint(request: Request, order: RunningOrder) -> Hint? {
+  var best: Hint? = none
+  for page in order.loose() {
+    count = ways.count(request, copy order.pages + [page])
+    if count > (best?.ways else 0) { best = Hint { page, ways: count } }
+  }
+
+  best
+}
+
+pub fn Hint.advice(self) -> Text { "Try page {@page.letter}, which leaves {ways_text(@ways)}." }
+
 // Unlike `with_noun`, this writes no commas.
 fn ways_text(count: Int) -> Text {
   if count == 1 { "1 way" } else { "{count} ways" }

@@ -1,4 +1,5 @@
 // Plays the commands that look ahead.
+import random
 import ./game { Game }
 
 fn Game.say(edit self, line: Str) -> Text { @respond(line).join("\n") }
@@ -83,4 +84,48 @@ test "with no aim, or with a way left, rewind changes nothing and says why" {
   before = copy game
   expect game.say("rewind") == "{reason}, so nothing was taken back."
   expect game == before
+}
+
+test "hint prints the outlook if there's no way, and a page once rewind has found one" {
+  var game = Game.new()
+  for line in ["AIM Critic", "f b e"] { _ = game.say(line) }
+  expect game.say("Hint") == "Critic: no way since page B. Take back 2 pages."
+  _ = game.say("undo")
+  expect game.say("rewind") == """
+    Page B blows away again, and everyone forgets it.
+    Performed: F. In the orchestra: A B C D E G H I.
+    Critic: 2 ways.
+    """
+  expect game.say("rewind").ends_with("so nothing was taken back.")
+  expect game.say("hint") == "Try page H, which leaves 2 ways."
+  expect game.last_row("h") == "Critic: 2 ways."
+}
+
+test "with no aim, hint aims at the first request that isn't granted" {
+  var game = Game.new()
+  expect game.say("hint") == "Aiming at the priest.\nTry page F, which leaves 14741 ways."
+  expect game.last_row("e") == "Priest: no way since page E. Take back 1 page."
+  expect game.last_row("again") == "Priest: 69639 ways."
+  _ = game.say("aim off")
+  expect game.last_row("f") == "Performed: F. In the orchestra: A B C D E G H I."
+}
+
+test "from any position, rewinding and then following each hint grants the aim" (
+  request: Request,
+  seed: u64,
+  page_count: u8,
+) {
+  var game = Game.new(), rng = random.new(seed), letters = Page.all.map(page => page.name)
+  rng.shuffle(edit letters)
+  for line in [letters.first_items(page_count % 10).join(""), "aim {request.name}", "rewind"] {
+    _ = game.say(line)
+  }
+
+  while game.say("hint").strip_prefix("Try page ") is some(advice) {
+    expect game.say(advice[..1]).starts_with("Page {advice[..1]}: ")
+  }
+
+  expect game.say("hint") == "{request.title()}: granted by this order."
+  expect game.say("requests").contains("] {request.wish.first_bytes(30)}")
+  expect not game.say("requests").contains("[ ] {request.wish.first_bytes(30)}")
 }

@@ -44,6 +44,7 @@ type Step =
   | aim(Aim)
   | aim_off
   | aim_at_nobody
+  | hint(fallback: Aim, is_followed: Bool)
   | rewind
   | undo
   | again
@@ -122,6 +123,7 @@ fn Session.play(edit self, step: Step) {
       "aim tenor",
       "You can aim at priest, prompter, doctor, conductor, children, critic or mother.\n",
     )
+    :hint(fallback, is_followed) => @hint(fallback, is_followed)
     :rewind => @rewind()
     :undo => match @order.pop() {
       some(page) => @expect_reply(
@@ -194,6 +196,34 @@ fn Session.hand_back(edit self, batch: [Page]) {
   }
 
   @expect_reply(letters(batch), (blocks + [@position()]).join("\n"))
+}
+
+// If the game would choose an aim that the model can't count, this aims at `fallback` first.
+fn Session.hint(edit self, fallback: Aim, is_followed: Bool) {
+  var chosen = ""
+  if @aim is none {
+    wanted = model_of([]).requests().find_where(((wish, _)) => not @granted.has(wish)) else {
+      @expect_reply("hint", "All the requests have been granted.\n")
+      return
+    }
+
+    @aim = Aim.all.first_where(aim => aim.wish_number == wanted)
+    match @aim {
+      some(aim) => chosen = "Aiming at the {aim.name}.\n"
+      none => @play(:aim(fallback))
+    }
+  }
+
+  aim = @aim else panic("there's an aim by now")
+  if @loose().is_empty() or @lost_at(aim) is not none {
+    @expect_reply("hint", chosen + @outlook())
+    return
+  }
+
+  page = @loose().sorted_by(page => (-ways_for(aim, @order + [page]), page.letter))[0]
+  left = ways_text(ways_for(aim, @order + [page]))
+  @expect_reply("hint", "{chosen}Try page {page.letter}, which leaves {left}.\n")
+  if is_followed { @hand_back([page]) }
 }
 
 fn Session.rewind(edit self) {
