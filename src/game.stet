@@ -26,6 +26,9 @@ const help = """
     undo, again   take back the last page, or all of them
     help, quit
 
+  Once hint has named a page, and until you type again, the requests that you
+  grant are marked [h], for helped. Grant one without help, and its h turns to x.
+
   A pronoun takes the most recently mentioned man, woman or prop that isn't
   already in its line. "The other one" takes the latest singer who isn't in its
   line. If the line has no singer yet, it passes over the latest singer, and takes
@@ -34,10 +37,23 @@ const help = """
 
 const nothing_performed = "No page has been handed back yet."
 
+// Whether the player found a request's order without help.
+table Mark | box: Str {
+  helped   | "[h]"
+  unhelped | "[x]"
+}
+
+table Mark.improves_on(self, earlier: Mark?) -> Bool {
+  _         | none          => true
+  :unhelped | some(:helped) => true
+  _         | _             => false
+}
+
 pub type Game {
   order: RunningOrder = RunningOrder.new(),
-  granted: Set<Request> = Set(),  // by any performance since the program started
+  granted: Map<Request, Mark> = Map(),  // by any performance since the program started
   aim: Request? = none,
+  is_helped: Bool = false,  // A hint has named a page since the last `again`.
   pub readonly is_over: Bool = false,
 }
 
@@ -76,7 +92,7 @@ pub fn Game.respond(edit self, line: Str) -> List<Text> {
   claim match commands.parse(line) {
     some(:hand_back(batch))
       if @order.pages == (old @order).pages + batch and @order.is_complete() =>
-        adds_grants(old @granted, perform(@order), @granted)
+        adds_grants(old @granted, perform(@order), old @is_helped, @granted)
     else => identical(@granted, old @granted)
   }
 
@@ -101,6 +117,7 @@ pub fn Game.respond(edit self, line: Str) -> List<Text> {
     }
     :again => {
       @order = RunningOrder.new()
+      @is_helped = false
       ["Another gust! The singers go back to their places."] + @position()
     }
     :help => help_rows()
@@ -121,9 +138,16 @@ spec fn pages_after(pages: [Page], command: Command?) -> [Page] {
   }
 }
 
-spec fn adds_grants(before: Set<Request>, show: Performance, after: Set<Request>) -> Bool {
+spec fn adds_grants(
+  before: Map<Request, Mark>,
+  show: Performance,
+  is_helped: Bool,
+  after: Map<Request, Mark>,
+) -> Bool {
   every request: Request {
     after.has(request) == (before.has(request) or request.is_granted_by(show))
+      and (after.get(request) == :unhelped)
+        == (before.get(request) == :unhelped or (request.is_granted_by(show) and not is_helped))
   }
 }
 
@@ -140,10 +164,14 @@ fn Game.hand_back(edit self, pages: [Page]) -> List<Text> {
 }
 
 fn Game.grant_requests(edit self, show: Performance) -> List<Text> {
-  claim adds_grants(old @granted, show, @granted)
+  claim adds_grants(old @granted, show, @is_helped, @granted)
 
-  fresh = Request.all.filter(request => not @granted.has(request) and request.is_granted_by(show))
-  @granted.extend(fresh)
+  mark: Mark = if @is_helped { :helped } else { :unhelped }
+  fresh = Request.all.filter(request => {
+    mark.improves_on(@granted.get(request)) and request.is_granted_by(show)
+  })
+
+  for request in fresh { @granted[request] = mark }
   score = if @granted.size == Request.all.size {
     "Bravissimo! Every request has been granted, and even the wind applauds."
   } else {
@@ -154,7 +182,7 @@ fn Game.grant_requests(edit self, show: Performance) -> List<Text> {
 }
 
 fn Game.checkbox(self, request: Request) -> List<Text> {
-  prose.paragraph(if @granted.has(request) { "  [x] " } else { "  [ ] " }, request.wish)
+  prose.paragraph("  {@granted.get(request)?.box else "[ ]"} ", request.wish)
 }
 
 fn Game.take_aim(edit self, aim: Aim) -> Text {
@@ -179,6 +207,7 @@ fn Game.hint(edit self) -> List<Text> {
   @aim = request
 
   hint = outlook.hint(request, @order) else return chosen + [outlook.describe(request, @order)]
+  @is_helped = true
   chosen + [hint.advice()]
 }
 

@@ -115,6 +115,12 @@ test "the help gives the rule for the other one" {
   expect reply(["help"]).lines().all(row => row.size <= 80)
 }
 
+test "the help gives the commands that look ahead, and explains the mark for a helped request" {
+  expect_in_order(reply(["help"]), [
+    "aim count", "aim critic", "aim off", "hint ask", "rewind take back", "[h], for helped",
+  ])
+}
+
 test "why says which mention each reference took, and what it passed by" {
   expect reply(["f b h d a", "why"]) == """
       A1  The other man, pale with jealousy, seizes the dagger.

@@ -118,8 +118,8 @@ pub fn note_text(model: Model, pages: [Page]) -> Text {
   if cuts.is_empty() { text } else { "{text}\nThe management regrets these cuts:\n{cuts}" }
 }
 
-pub fn checkbox_text(wish: Str, is_granted: Bool) -> Text {
-  wrapped(if is_granted { "  [x] " } else { "  [ ] " }, wish)
+pub fn checkbox_text(wish: Str, is_granted: Bool, is_helped: Bool = false) -> Text {
+  wrapped(if not is_granted { "  [ ] " } else if is_helped { "  [h] " } else { "  [x] " }, wish)
 }
 
 pub fn written_text(page: Page) -> Text {

@@ -41,6 +41,7 @@ type Step =
   | hand_back(Batch)  // It's often refused.
   | hand_back_loose(seed: u8, is_all: Bool)
   | start_over_with(Favorite)
+  | follow_hints(Aim)  // to the end
   | aim(Aim)
   | aim_off
   | aim_at_nobody
@@ -62,7 +63,9 @@ type Session {
   game: Game = Game.new(),
   order: List<Page> = [],
   granted: List<Text> = [],
+  granted_unhelped: List<Text> = [],
   aim: Aim? = none,
+  is_helped: Bool = false,
 }
 
 test "every reply in a drawn session is the model's" (steps: Steps) {
@@ -111,6 +114,11 @@ fn Session.play(edit self, step: Step) {
       @play(:again)
       @hand_back(favorite.pages.char_list().filter_map(letter => Page.from_name("{letter}")))
     }
+    :follow_hints(aim) => {
+      @play(:aim(aim))
+      @rewind()
+      while not @loose().is_empty() { @hint(aim, true) }
+    }
     :aim(aim) => {
       @aim = aim
       @expect_reply("aim {aim.name}", @outlook())
@@ -134,6 +142,7 @@ fn Session.play(edit self, step: Step) {
     }
     :again => {
       @order = []
+      @is_helped = false
       @expect_reply("again", "Another gust! The singers go back to their places.\n{@position()}")
     }
     :why => match @order.last() {
@@ -160,7 +169,7 @@ fn Session.expect_reply(edit self, typed: Str, expected: Str) {
 
 fn Session.expect_state(edit self) {
   model = model_of(@order)
-  checkboxes = model.requests().map(((wish, _)) => checkbox_text(wish, @granted.has(wish)))
+  checkboxes = model.requests().map(((wish, _)) => @checkbox(wish))
   @expect_reply("requests", checkboxes.join(""))
   @expect_reply("stage", stage_text(model))
   expect not @game.is_over
@@ -181,18 +190,17 @@ fn Session.hand_back(edit self, batch: [Page]) {
   var blocks = batch.map(page => performed_text(model, page))
   if @loose().is_empty() {
     earned = model.requests().filter(((_, is_granted)) => is_granted).map(((wish, _)) => "{wish}")
-    fresh = earned.filter(wish => not @granted.has(wish))
-    @granted += fresh
+    known = if @is_helped { @granted } else { @granted_unhelped }
+    fresh = earned.filter(wish => not known.has(wish))
+    for wish in fresh { @granted.push_unique(wish) }
+    if not @is_helped { @granted_unhelped += fresh }
     score = if @granted.size == 7 {
       "Bravissimo! Every request has been granted, and even the wind applauds.\n"
     } else {
       "Requests granted: {@granted.size} of 7. Type requests to see them all.\n"
     }
 
-    blocks += [
-      note_text(model, @order),
-      fresh.map(wish => checkbox_text(wish, true)).join("") + score,
-    ]
+    blocks += [note_text(model, @order), fresh.map(wish => @checkbox(wish)).join("") + score]
   }
 
   @expect_reply(letters(batch), (blocks + [@position()]).join("\n"))
@@ -223,6 +231,7 @@ fn Session.hint(edit self, fallback: Aim, is_followed: Bool) {
   page = @loose().sorted_by(page => (-ways_for(aim, @order + [page]), page.letter))[0]
   left = ways_text(ways_for(aim, @order + [page]))
   @expect_reply("hint", "{chosen}Try page {page.letter}, which leaves {left}.\n")
+  @is_helped = true
   if is_followed { @hand_back([page]) }
 }
 
@@ -269,6 +278,10 @@ fn Session.quit(edit self) {
   })
 
   expect @game.is_over
+}
+
+fn Session.checkbox(self, wish: Str) -> Text {
+  checkbox_text(wish, @granted.has(wish), not @granted_unhelped.has(wish))
 }
 
 fn Session.loose(self) -> List<Page> { Page.all.filter(page => not @order.has(page)) }
