@@ -3,7 +3,7 @@ import ./affairs
 import ./cast { Prop, Singer }
 import ./commands { Aim, Command, Passage }
 import ./explanation
-import ./outlook
+import ./outlook { is_last_chance }
 import ./performance { Performance, perform }
 import ./program_note
 import ./prose
@@ -77,7 +77,11 @@ pub fn Game.welcome(self) -> List<Text> {
 
 // Returns the lines to print.
 pub fn Game.respond(edit self, line: Str) -> List<Text> {
-  claim @order.pages == pages_after(old @order.pages, commands.parse(line))
+  claim match (commands.parse(line), old @aim) {
+    (some(:rewind), some(request)) => is_last_chance(request, @order.pages, old @order.pages)
+    else => @order.pages == pages_after(old @order.pages, commands.parse(line))
+  }
+
   claim @is_over == (old @is_over or commands.parse(line) is some(:quit))
 
   claim if commands.parse(line) is some(:why(passage)) {
@@ -94,6 +98,15 @@ pub fn Game.respond(edit self, line: Str) -> List<Text> {
       if @order.pages == (old @order).pages + batch and @order.is_complete() =>
         adds_grants(old @granted, perform(@order), old @is_helped, @granted)
     else => identical(@granted, old @granted)
+  }
+
+  claim @aim == aim_after(old @aim, old @granted, commands.parse(line))
+
+  // A performance is helped from when `hint` names a page until `again`.
+  claim match commands.parse(line) {
+    some(:hint) => gives_hint(old self, result, self)
+    some(:again) => not @is_helped
+    else => @is_helped == old @is_helped
   }
 
   command = commands.parse(line)
@@ -138,6 +151,26 @@ spec fn pages_after(pages: [Page], command: Command?) -> [Page] {
   }
 }
 
+spec fn aim_after(aim: Request?, granted: Map<Request, Mark>, command: Command?) -> Request? {
+  match command {
+    some(:aim(:at(request))) => request
+    some(:aim(:off)) => none
+    some(:hint) if aim is none => Request.all.first_where(request => not granted.has(request))
+    else => aim
+  }
+}
+
+// The reply ends by naming a page whenever the aim has a hint, and only then is it help.
+spec fn gives_hint(before: Game, rows: [Text], after: Game) -> Bool {
+  request = after.aim else return after.is_helped == before.is_helped
+  match outlook.hint(request, after.order) {
+    some(hint) => rows.last() == hint.advice() and after.is_helped
+    none =>
+      rows.last() == outlook.describe(request, after.order) and after.is_helped == before.is_helped
+  }
+}
+
+// A request becomes an [x] only by an unhelped performance that grants it, and then stays one.
 spec fn adds_grants(
   before: Map<Request, Mark>,
   show: Performance,
@@ -171,7 +204,15 @@ fn Game.grant_requests(edit self, show: Performance) -> List<Text> {
     mark.improves_on(@granted.get(request)) and request.is_granted_by(show)
   })
 
-  for request in fresh { @granted[request] = mark }
+  for at, request in fresh {
+    invariant every other: Request {
+      @granted.get(other)
+        == if fresh[..at].has(other) { some(mark) } else { (old @granted).get(other) }
+    }
+
+    @granted[request] = mark
+  }
+
   score = if @granted.size == Request.all.size {
     "Bravissimo! Every request has been granted, and even the wind applauds."
   } else {
@@ -200,6 +241,9 @@ fn Game.take_aim(edit self, aim: Aim) -> Text {
 }
 
 fn Game.hint(edit self) -> List<Text> {
+  claim @aim == aim_after(old @aim, @granted, :hint)
+  claim gives_hint(old self, result, self)
+
   request = @aim
     else Request.all.first_where(request => not @granted.has(request))
     else return ["All the requests have been granted."]
@@ -212,12 +256,22 @@ fn Game.hint(edit self) -> List<Text> {
 }
 
 fn Game.rewind(edit self) -> List<Text> {
+  claim match @aim {
+    some(request) => is_last_chance(request, @order.pages, old @order.pages)
+    none => @order.pages == old @order.pages
+  }
+
   request = @aim else return ["You aren't aiming at any request, so nothing was taken back."]
   match outlook.of(request, @order) {
     :ways(_) => ["There is still a way to please the {request.name}, so nothing was taken back."]
     :granted => ["This order already pleases the {request.name}, so nothing was taken back."]
     :lost(pages) => {
-      for _ in pages { _ = @order.take_back() }
+      for taken in 0..pages.size {
+        invariant @order.pages == (old @order.pages)[..(old @order.pages).size - taken]
+
+        _ = @order.take_back()
+      }
+
       [blown_away(pages)] + @position()
     }
   }

@@ -2,7 +2,7 @@
 import ./requests { Request }
 import ./running_order { RunningOrder }
 import ./script { Page }
-import ./ways
+import ./ways { ways_add_up, ways_for }
 
 pub type Outlook =
   | ways(Int)
@@ -10,16 +10,37 @@ pub type Outlook =
   | lost(to_take_back: List<Page>)  // There has been no way since the first of them.
 
 pub fn of(request: Request, order: RunningOrder) -> Outlook {
+  claim match result {
+    :ways(count) =>
+      not order.is_complete() and count > 0 and count == ways_for(request, order.pages)
+    :granted => order.is_complete() and ways_for(request, order.pages) > 0
+    :lost(pages) => 0 < pages.size <= order.pages.size
+      and pages == order.pages[order.pages.size - pages.size..]
+      and is_last_chance(request, order.pages[..order.pages.size - pages.size], order.pages)
+  }
+
   count = ways.count(request, order.pages)
   if count > 0 {
     return if order.is_complete() { :granted } else { :ways(count) }
   }
 
   for kept in reverse 0..order.pages.size {
+    invariant every size in kept..order.pages.size + 1 {
+      ways_for(request, order.pages[..size]) == 0
+    }
+
     if ways.count(request, order.pages[..kept]) > 0 { return :lost(order.pages[kept..]) }
   }
 
   panic("every request can be granted")
+}
+
+// `kept` is the longest start of the pages that has a way.
+pub spec fn is_last_chance(request: Request, kept: [Page], pages: [Page]) -> Bool {
+  kept.size <= pages.size
+    and kept == pages[..kept.size]
+    and ways_for(request, kept) > 0
+    and every size in kept.size + 1..pages.size + 1 { ways_for(request, pages[..size]) == 0 }
 }
 
 pub fn describe(request: Request, order: RunningOrder) -> Text {
@@ -36,13 +57,38 @@ pub data Hint { page: Page, ways: Int }
 
 // The next page that leaves the most ways, or none if there's no way or no page left.
 pub fn hint(request: Request, order: RunningOrder) -> Hint? {
+  claim (result is none) == (order.is_complete() or ways_for(request, order.pages) == 0)
+  claim if result is some(hint) {
+    is_best(hint, request, order.pages, Page.all.filter(page => not order.pages.has(page)))
+  }
+
   var best: Hint? = none
-  for page in order.loose() {
+  loose = order.loose()
+  prove loose == Page.all.filter(page => not order.pages.has(page))
+  proof if not order.is_complete() { ways_add_up(request, order.pages) }
+  for at, page in loose {
+    invariant match best {
+      some(hint) => is_best(hint, request, order.pages, loose[..at])
+      none => every other in loose[..at] { ways_for(request, order.pages + [other]) == 0 }
+    }
+
     count = ways.count(request, copy order.pages + [page])
     if count > (best?.ways else 0) { best = Hint { page, ways: count } }
   }
 
   best
+}
+
+// The hint's page is one of the choices, and leaves as many ways as it says. No choice leaves more,
+// and the earlier ones leave fewer.
+spec fn is_best(hint: Hint, request: Request, pages: [Page], choices: [Page]) -> Bool {
+  hint.ways > 0
+    and hint.ways == ways_for(request, pages + [hint.page])
+    and (every other in choices { ways_for(request, pages + [other]) <= hint.ways })
+    and any at in 0..choices.size {
+      choices[at] == hint.page
+        and every earlier in 0..at { ways_for(request, pages + [choices[earlier]]) < hint.ways }
+    }
 }
 
 pub fn Hint.advice(self) -> Text { "Try page {@page.letter}, which leaves {ways_text(@ways)}." }

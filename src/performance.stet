@@ -99,6 +99,8 @@ pub fn Performance.beats(self) -> List<Beat> {
 }
 
 pub fn Performance.incidents(self) -> Incidents {
+  claim result == incidents_in(beats_of(@scenes))
+
   beats = @beats()
   Incidents {
     has_flag: beats.any(beat => beat.is_flagged()),

@@ -3,6 +3,14 @@ part of performance
 
 pub spec fn beats_of(scenes: [Scene]) -> [Beat] { scenes.flat_map(scene => scene.beats) }
 
+pub spec fn incidents_in(beats: [Beat]) -> Incidents {
+  Incidents {
+    has_flag: beats.any(beat => beat.outcome is none),
+    has_protest: beats.any(beat => beat.outcome is some(:protested(_))),
+    has_revival: beats.any(beat => beat.outcome is some(:done(some(:revives(_))))),
+  }
+}
+
 // These are the first lines of the page, in order and rightly numbered.
 spec fn starts_page(beats: [Beat], page: Page) -> Bool {
   beats.size <= page.lines().size and every at, beat in beats {

@@ -1,5 +1,5 @@
 // The narrator's script. Its pages are lettered as they landed, which isn't an order that works.
-import ./lines { Line }
+import ./lines { Line, Verb }
 
 pub table Page | letter: Str | title: Str {
   a            | "A"         | "The Blow"
@@ -14,6 +14,8 @@ pub table Page | letter: Str | title: Str {
 }
 
 pub fn Page.lines(self) -> [Line] { script[Int(self)] }
+
+pub fn Page.has_verb(self, verb: Verb) -> Bool { @lines().any(line => line.verb == verb) }
 
 const script: List<List<Line>> = Page.all.map(page => write_page(page))
 

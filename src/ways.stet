@@ -1,23 +1,52 @@
 // Counts a request's ways, which are the orders that begin with the pages so far and grant it.
-import ./lines { Verb }
-import ./performance { Rehearsal, rehearse }
+part ways_rules
+
+import ./performance {
+  Rehearsal, is_rehearsal_of, perform, rehearsal_is_faithful, rehearsal_of, rehearse,
+}
 import ./requests { Request }
+import ./running_order { RunningOrder }
 import ./script { Page }
 
 pub fn count(request: Request, pages: [Page]) -> Int {
-  count_from(request, rehearse(pages), Page.all.filter(page => not pages.has(page)))
+  claim result == ways_for(request, pages)
+
+  count_from(
+    request,
+    proof_only(pages),
+    rehearse(pages),
+    Page.all.filter(page => not pages.has(page)),
+  )
 }
 
-fn count_from(request: Request, so_far: Rehearsal, loose: [Page]) -> Int {
+fn count_from(
+  request: Request,
+  pages: ProofOnly<List<Page>>,
+  so_far: Rehearsal,
+  loose: [Page],
+) -> Int {
+  proved require is_rehearsal_of(so_far, pages)
+  claim result == ways_among(request, pages, loose)
+
   if loose.is_empty() {
     return if request.is_met_by(so_far.stage, so_far.incidents) { 1 } else { 0 }
   }
 
-  if is_hopeless(request, so_far, loose) { return 0 }
+  if is_hopeless(request, so_far, loose) {
+    proof hopeless_has_no_way(request, pages, loose)
+    return 0
+  }
 
   var total = 0
-  for page in loose {
-    total += count_from(request, (copy so_far).after(page), loose.filter(other => other != page))
+  for at, page in loose {
+    invariant total == ways_through(request, pages, loose, at)
+
+    total += count_from(
+      request,
+      proof_only(pages + [page]),
+      (copy so_far).after(page),
+      loose.filter(other => other != page),
+    )
   }
 
   total
@@ -27,13 +56,9 @@ fn count_from(request: Request, so_far: Rehearsal, loose: [Page]) -> Int {
 // no way long before it shows.
 fn is_hopeless(request: Request, so_far: Rehearsal, loose: [Page]) -> Bool {
   match request {
-    :priest => so_far.stage.spouses.size == 0 and not has_verb(loose, :marries)
+    :priest => so_far.stage.spouses.size == 0 and not loose.any(page => page.has_verb(:marries))
     :prompter => so_far.incidents.has_flag
-    :doctor => not so_far.incidents.has_revival and not has_verb(loose, :doses)
+    :doctor => not so_far.incidents.has_revival and not loose.any(page => page.has_verb(:doses))
     :conductor | :children | :critic | :mother => not so_far.incidents.is_flawless()
   }
-}
-
-fn has_verb(pages: [Page], verb: Verb) -> Bool {
-  pages.any(page => page.lines().any(line => line.verb == verb))
 }
