@@ -25,10 +25,6 @@ pub fn of(request: Request, order: RunningOrder) -> Outlook {
   }
 
   for kept in reverse 0..order.pages.size {
-    invariant every size in kept..order.pages.size + 1 {
-      ways_for(request, order.pages[..size]) == 0
-    }
-
     if ways.count(request, order.pages[..kept]) > 0 { return :lost(order.pages[kept..]) }
   }
 

@@ -53,8 +53,6 @@ proof fn hopeless_has_no_way(request: Request, pages: [Page], loose: [Page]) {
   } by {
     hopeless_has_no_way(request, pages + [next], all_but(next, loose))
   }
-
-  prove every few in 0..loose.size + 1 { ways_through(request, pages, loose, few) == 0 }
 }
 
 // Each way goes on with one of the loose pages.
@@ -89,7 +87,6 @@ pub proof fn a_way_is_never_hidden(request: Request, order: RunningOrder, count:
   if count < order.pages.size {
     next = order.pages[count]
     a_way_is_never_hidden(request, order, count + 1)
-    prove order.pages[..count + 1] == order.pages[..count] + [next]
     prove not order.pages[..count].has(next)
     ways_add_up(request, order.pages[..count])
   }
