@@ -1,8 +1,14 @@
 #!/bin/sh
 # Checks the outlook and the hint of the built program, $PROGRAM, at every position that has a way,
 # and the outlook after each page that loses the last one. The ways are counted from what the
-# program prints as it performs all 362,880 orders.
+# program prints as it performs all 362,880 orders. It can take over a minute, so run it by hand:
+#
+#     stet build && PROGRAM="$PWD/tmp/main" slow/every_outlook.sh
 set -eu
+
+work=$(mktemp -d)
+trap 'rm -r "$work"' EXIT
+cd "$work"
 
 # Lists each order with each request that it grants.
 awk '
