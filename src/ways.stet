@@ -1,6 +1,7 @@
 // Counts a request's ways, which are the orders that begin with the pages so far and grant it.
 part ways_rules
 
+import parallel
 import ./performance {
   Rehearsal, is_rehearsal_of, perform, rehearsal_is_faithful, rehearsal_of, rehearse,
 }
@@ -11,12 +12,32 @@ import ./script { Page }
 pub fn count(request: Request, pages: [Page]) -> Int {
   claim result == ways_for(request, pages)
 
-  count_from(
-    request,
-    proof_only(pages),
-    rehearse(pages),
-    Page.all.filter(page => not pages.has(page)),
-  )
+  start: ProofOnly<List<Page>> = proof_only(pages)
+  so_far = rehearse(pages)
+  loose = Page.all.filter(page => not pages.has(page))
+  if loose.is_empty() { return count_from(request, start, so_far, loose) }
+
+  // One core takes a good part of the two seconds that an answer has, so all of them help.
+  counts = parallel.map(loose, page => count_after(request, start, so_far, loose, page))
+  prove every few in 0..loose.size + 1 {
+    counts[..few].sum() == ways_through(request, pages, loose, few)
+  }
+
+  counts.sum()
+}
+
+fn count_after(
+  request: Request,
+  pages: ProofOnly<List<Page>>,
+  so_far: Rehearsal,
+  loose: [Page],
+  next: Page,
+) -> Int {
+  proved require is_rehearsal_of(so_far, pages)
+  claim result == ways_among(request, pages + [next], all_but(next, loose))
+
+  rest = loose.filter(other => other != next)
+  count_from(request, proof_only(pages + [next]), (copy so_far).after(next), rest)
 }
 
 fn count_from(
@@ -41,12 +62,7 @@ fn count_from(
   for at, page in loose {
     invariant total == ways_through(request, pages, loose, at)
 
-    total += count_from(
-      request,
-      proof_only(pages + [page]),
-      (copy so_far).after(page),
-      loose.filter(other => other != page),
-    )
+    total += count_after(request, pages, so_far, loose, page)
   }
 
   total
