@@ -58,8 +58,8 @@ None.
 - An order that grants a request is a way for it, even if the request was granted earlier.
 - The aim lasts through `undo`, `again` and being granted, and so does one that `hint` chose.
   Anything after `aim` but one name or `off` is refused with the seven names, and leaves the aim.
-- While there's an aim, its outlook is the last line after a batch that's taken, an `undo` that takes
-  a page back, and `again`. A refused batch gets none.
+- While there's an aim, its outlook is the last line after a batch that's taken, an `undo` that
+  takes a page back, and `again`. A refused batch gets none.
 - `hint` names the earliest letter in a tie. If there's no way, or no page left, it prints the
   outlook, which doesn't count as help. With no aim and every request granted, it just says so.
 - `rewind` names the pages in the order that they were performed. With no aim, or with a way left,

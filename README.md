@@ -19,6 +19,10 @@ filled in. The audience has seven requests to aim for. Of the 362,880 orders, 41
 | `stage` | see who holds, loves and has forgiven what, and who was mentioned last |
 | `note` | read the program note again |
 | `requests` | see which endings the audience is hoping for |
+| `aim` | see each request's outlook |
+| `aim critic`, `aim off` | aim at a request and follow its outlook as you play, or stop |
+| `hint` | ask which page leaves your aim the most ways |
+| `rewind` | take back just enough pages to have a way to your aim again |
 | `undo`, `again` | take back the last page, or all of them |
 | `help`, `quit` | |
 
@@ -39,6 +43,19 @@ isn't in the line. Where it has none yet, it passes over the latest singer, and 
 before. "The other man" does the same, counting men alone. A singer is already in a line if named
 anywhere in it, or meant by an earlier reference in it.
 
+### Aiming at a request
+You can aim at the priest, prompter, doctor, conductor, children, critic or mother. A *way* is a
+complete order that begins with the pages handed back so far, and would grant the request. Its
+*outlook* is one of these:
+
+    Critic: 2 ways.
+    Critic: granted by this order.
+    Critic: no way since page B. Take back 2 pages.
+
+If you have no aim, `hint` aims at the first request that isn't granted. Once it has named a page,
+the performance is *helped* until you type `again`, and the requests that it newly grants are marked
+`[h]`. They count as granted, and become `[x]` when you grant them without help.
+
 ## What's proved
 Each proof is about the calls that return. That the game never crashes is only tested.
 
@@ -46,7 +63,7 @@ Each proof is about the calls that return. That the game never crashes is only t
 - No page is in the running order twice, and the order counts as complete just when each page is in
   it once. A performance has one scene for each page, in that order, with each of its lines in turn.
 - A batch is taken whole, unless it would repeat a page, and then none of it is. `undo` takes back
-  just the last page, and `again` all of them. No other command changes the order.
+  just the last page, and `again` all of them. No other command but `rewind` changes the order.
 - Handing back more pages never changes what the earlier ones meant or did.
 
 **The references**
@@ -81,9 +98,24 @@ Each proof is about the calls that return. That the game never crashes is only t
   with its protest, and then the flagged ones.
 - Only handing back the last page grants a request, and nothing takes one away.
 
+**Aims and hints**
+- A request's count of ways is the number of complete orders that begin with the pages so far and
+  grant it. They're counted by rehearsing, and a rehearsal grants just what the performance would.
+- The outlook gives that count, or says that the order is complete and grants the request. With no
+  way, it names the earliest page after which there was none, and the fewest pages to take back.
+- With an aim, `rewind` leaves the longest start of the order that has a way. With no aim, it leaves
+  the order alone.
+- `hint` names a page just when the aim has a way and a page is left. That page leaves the most
+  ways, which is at least one, and is the earliest in a tie. So rewinding and then following each
+  hint ends in an order that grants the aim.
+- Only `aim` with a name or `off`, and `hint` with no aim, change the aim.
+- A performance is helped from when `hint` names a page until `again`. A request becomes `[x]` just
+  when an unhelped performance grants it, and then stays so.
+
 Those start from a command that has been parsed and a script that has been read. The proofs about
 `why` and the note end at their sentences, and take these on trust: the wrapping into rows, the
-joining of lists, the cast's names, the lines' labels and the words for each protest and remark.
+joining of lists, the cast's names, the lines' labels and the words for each protest and remark. The
+proofs about outlooks, hints and marks end before they're put into words.
 
 ## What's only tested
 - Reading the commands and the script, and all that the proofs above take on trust.
@@ -92,17 +124,25 @@ joining of lists, the cast's names, the lines' labels and the words for each pro
 - The note's title, genre and last curtain, and what `stage`, `pages` and `requests` print.
 - Which protest is made when several are true.
 - Which requests a performance grants, and that each of them can be granted.
+- The words of an outlook, a hint and a rewind, which replies end with the outlook, and how a mark
+  is shown and announced.
+- That the slowest answers take under two seconds.
 
 A plain model of the rules works out the text that the game should print, and the two are compared
 exactly:
 - on random orders and all of the flawless ones, for the transcript, `why`, `stage`, the note and
   the requests
 - on made-up lines and operas, which reach protests and endings that the script can't
-- on drawn sessions that mix pages, refused batches, `undo`, `again` and questions, after each
-  command
+- on drawn sessions that mix pages, refused batches, `undo`, `again`, aims, hints, `rewind` and
+  questions, after each command. Their aims are the four requests that need a flawless night
+- on the count of ways for all seven requests, with up to four pages left
 
 The model reads the same script as the game, so another test checks that each line's prose tells the
 deed that the singers act on.
 
 Every one of the 362,880 orders is played through the built program, and has to end in a note whose
 plot has no pronouns.
+
+slow/every_outlook.sh, which is run by hand, counts the ways from those same performances. It checks
+the outlook and the hint for every request at every position that has a way, and the outlook after
+each page that loses the last one.
