@@ -1,7 +1,10 @@
 # Notes
 
 ## Open questions about the spec
-None.
+- Should `back` forget a hint that was given after the bookmark? The ticket says that play goes on
+  "as if I had typed nothing in between". But then `bookmark`, `hint` and `back` before each page
+  would earn an `[x]` for an order that the hints dictated, against rule 11. The ticket doesn't name
+  that rule, so it's kept: the performance stays helped until `again`, as it does after `undo`.
 
 ## Rules that must always hold
 1. Each page is performed exactly once, in the order that I handed it back.
@@ -18,6 +21,9 @@ None.
 10. From any position, with an aim, if I rewind when there's no way and then follow each hint, the
     finished performance grants that request.
 11. A request is marked `[x]` only if an unhelped performance granted it.
+12. After `back`, the pages performed, their order and the aim are those that I bookmarked, whatever
+    I did in between.
+13. `bookmark` and `back` never grant a request, and never take one away.
 
 ## Other rules
 - What "fits" is grammar alone: "he" fits a man, "she" a woman and "it" a prop, and nobody plays two
@@ -59,13 +65,19 @@ None.
 - The aim lasts through `undo`, `again` and being granted, and so does one that `hint` chose.
   Anything after `aim` but one name or `off` is refused with the seven names, and leaves the aim.
 - While there's an aim, its outlook is the last line after a batch that's taken, an `undo` that
-  takes a page back, and `again`. A refused batch gets none.
+  takes a page back, `again`, and a `back` that finds a bookmark. A refused batch gets none.
 - `hint` names the earliest letter in a tie. If there's no way, or no page left, it prints the
   outlook, which doesn't count as help. With no aim and every request granted, it just says so.
 - `rewind` names the pages in the order that they were performed. With no aim, or with a way left,
   it changes nothing, and only says why.
 - A performance is helped if `hint` has named a page since the last `again`, or since the start,
-  whether or not the hint was followed. `undo`, `rewind` and a change of aim don't clear that.
+  whether or not the hint was followed. `undo`, `rewind`, `back` and a change of aim don't clear
+  that. Going `back` to a bookmark that was kept in a helped performance makes it helped once more,
+  even after `again`.
 - Every request that a helped performance newly grants is marked `[h]`, and counts as granted. When
   an unhelped one later grants it, it becomes `[x]` and is announced again. An `[x]` never changes.
+- There is one bookmark, which only the next `bookmark` replaces. `bookmark` names the pages that
+  have been performed, and changes nothing else. Neither it nor `back` takes any more words.
+- `back` prints that it's back, the progress line and any outlook, even if I'm there already. It
+  prints no page and no program note. With no bookmark, it says so and changes nothing.
 - No answer takes over two seconds. Nothing looks ahead until the player aims or asks for a hint.
