@@ -22,6 +22,8 @@ pub type Command =
   | rewind
   | undo
   | again
+  | bookmark
+  | back
   | help
   | quit
 
@@ -42,6 +44,8 @@ pub fn parse(line: Str) -> Command? {
     ["rewind"] => :rewind
     ["undo"] => :undo
     ["again"] => :again
+    ["bookmark"] => :bookmark
+    ["back"] => :back
     [] | ["help" | "?"] => :help
     ["quit"] => :quit
     else => :hand_back(try parse_pages(words.join("")))

@@ -24,6 +24,7 @@ const help = """
     hint          ask which page leaves your aim the most ways
     rewind        take back just enough pages to have a way to your aim again
     undo, again   take back the last page, or all of them
+    bookmark      keep your place, and type back to return to it
     help, quit
 
   Once hint has named a page, and until you type again, the requests that you
@@ -49,11 +50,15 @@ table Mark.improves_on(self, earlier: Mark?) -> Bool {
   _         | _             => false
 }
 
+// The game as it stood at the last `bookmark`, apart from what had been granted.
+type Bookmark { order: RunningOrder, aim: Request?, is_helped: Bool }
+
 pub type Game {
   order: RunningOrder = RunningOrder.new(),
   granted: Map<Request, Mark> = Map(),  // by any performance since the program started
   aim: Request? = none,
-  is_helped: Bool = false,  // A hint has named a page since the last `again`.
+  is_helped: Bool = false,  // by a hint since the last `again`, or one that `back` brought with it
+  bookmark: Bookmark? = none,
   pub readonly is_over: Bool = false,
 }
 
@@ -133,6 +138,8 @@ pub fn Game.respond(edit self, line: Str) -> List<Text> {
       @is_helped = false
       ["Another gust! The singers go back to their places."] + @position()
     }
+    :bookmark => [@keep_place()]
+    :back => @go_back()
     :help => help_rows()
     :quit => {
       @is_over = true
@@ -275,6 +282,22 @@ fn Game.rewind(edit self) -> List<Text> {
       [blown_away(pages)] + @position()
     }
   }
+}
+
+fn Game.keep_place(edit self) -> Text {
+  @bookmark = Bookmark { order: @order, aim: @aim, is_helped: @is_helped }
+  if @order.pages.is_empty() { return "Bookmarked: the start." }
+  "Bookmarked: {letters(@order.pages)}."
+}
+
+fn Game.go_back(edit self) -> List<Text> {
+  bookmark = @bookmark else return ["There is no bookmark."]
+  @order = bookmark.order
+  @aim = bookmark.aim
+
+  // Help from either side of the bookmark counts, or hints could lead to an [x].
+  @is_helped = @is_helped or bookmark.is_helped
+  ["Back to the bookmark."] + @position()
 }
 
 // If the page or line has been performed, the answer is the explanation of just that.

@@ -121,6 +121,11 @@ test "the help gives the commands that look ahead, and explains the mark for a h
   ])
 }
 
+test "the help gives bookmark and back on one row" {
+  expect reply(["help"]).lines().filter(row => row.contains("bookmark"))
+    == ["  bookmark      keep your place, and type back to return to it"]
+}
+
 test "why says which mention each reference took, and what it passed by" {
   expect reply(["f b h d a", "why"]) == """
       A1  The other man, pale with jealousy, seizes the dagger.

@@ -1,0 +1,134 @@
+// Plays bookmark and back.
+import ./game { Game }
+
+fn Game.say(edit self, line: Str) -> Text { @respond(line).join("\n") }
+
+fn game_after(typed: [Str]) -> Game {
+  var game = Game.new()
+  for line in typed { _ = game.say(line) }
+  game
+}
+
+test "back needs a bookmark, which can be at the start" {
+  var game = Game.new()
+  expect game.say("back") == "There is no bookmark."
+  expect game == Game.new()
+  expect game.say("BOOKMARK") == "Bookmarked: the start."
+  _ = game.say("f b")
+  expect game.say("Back") == "Back to the bookmark.\nIn the orchestra: A B C D E F G H I."
+  expect game.say("why") == "No page has been handed back yet."
+}
+
+test "with no bookmark, back leaves the pages, the aim and the help, and prints no outlook" {
+  var game = game_after(["f", "aim critic", "hint"])
+  before = copy game
+  expect game.say("back") == "There is no bookmark."
+  expect game == before
+}
+
+test "play goes on from the bookmark, as often as the player returns to it" {
+  var game = game_after(["f b"])
+  expect game.say("bookmark") == "Bookmarked: F B."
+  for line in ["again", "f g b"] { _ = game.say(line) }
+  returned = "Back to the bookmark.\nPerformed: F B. In the orchestra: A C D E G H I."
+  expect game.say("back") == returned
+
+  why = game.say("why")
+  expect why.starts_with("  B1  ")
+  expect why.contains("\"her\" is Lucinda") and why.contains("\"it\" is the ring")
+  expect game.say("stage").contains("- Lucinda loves Tonio and holds the ring.")
+  expect game.say("b") == "Page B can only be performed once, so nothing was handed back."
+  expect game.say("undo").starts_with("Page B blows away again")
+  for _ in 0..2 { expect game.say("back") == returned }
+}
+
+test "back returns to the bookmark's aim, and prints its outlook" {
+  var game = game_after(["aim critic", "f h i"])
+  expect game.say("bookmark") == "Bookmarked: F H I."
+  for line in ["aim doctor", "undo", "undo"] { _ = game.say(line) }
+  returned = """
+    Back to the bookmark.
+    Performed: F H I. In the orchestra: A B C D E G.
+    Critic: 2 ways.
+    """
+  expect game.say("back") == returned
+  _ = game.say("aim off")
+  expect game.say("back") == returned
+}
+
+test "back clears the aim if the bookmark had none" {
+  var game = game_after(["f b", "bookmark", "aim critic", "rewind"])
+  expect game.say("back")
+    == "Back to the bookmark.\nPerformed: F B. In the orchestra: A C D E G H I."
+  expect game.say("rewind") == "You aren't aiming at any request, so nothing was taken back."
+}
+
+test "requests that were granted since the bookmark stay granted" {
+  var game = game_after(["f", "bookmark", "bihedagc"])
+  granted = game.say("requests")
+  expect granted.count("[x]") == 6
+  _ = game.say("back")
+  expect game.say("requests") == granted
+  expect game.say("note").starts_with("The printer is waiting")
+
+  announced = game.respond("hibegcda").filter(row => row.starts_with("  ["))
+  expect announced.size == 1 and announced[0].starts_with("  [x] The critic")
+  expect game.say("requests").count("[x]") == 7
+}
+
+test "back to a complete order prints no note, and grants nothing" {
+  var game = game_after(["fhibgceda"])
+  (note, granted) = (game.say("note"), game.say("requests"))
+  expect granted.count("[x]") == 4
+  expect game.say("bookmark") == "Bookmarked: F H I B G C E D A."
+  _ = game.say("again")
+  expect game.say("back")
+    == "Back to the bookmark.\nEvery page has been performed. Type again for a new order."
+  expect game.say("note") == note
+  expect game.say("requests") == granted
+}
+
+test "a bookmark replaces the one before, and neither command takes more words" {
+  var game = game_after(["f", "bookmark", "h", "bookmark", "i"])
+  for line in ["back b", "bookmark f"] {
+    expect game.say(line)
+      == "That's neither a command nor a page from A to I. Type help for the commands."
+  }
+
+  expect game.say("back").ends_with("\nPerformed: F H. In the orchestra: A B C D E G I.")
+}
+
+test "help counts if it came before the bookmark, or since the last again" {
+  (typed, mark) = each(
+    ("hint; bookmark; back", "[h]"),
+    ("hint; bookmark; again; back", "[h]"),
+    ("hint; bookmark; again; back; bookmark; again; back", "[h]"),
+    ("bookmark; hint; back", "[h]"),
+    ("bookmark; again; f; hint; back", "[h]"),
+    ("bookmark; hint; again; back", "[x]"),
+    ("bookmark; hint; back; again; back", "[x]"),
+    ("hint; bookmark; back; again; f", "[x]"),
+    ("hint; bookmark; again; f; bookmark; back", "[x]"),
+    ("bookmark; b; hint; back", "[x]"),  // With no way left, the hint names no page.
+  )
+  var game = game_after(["aim critic", "f"] + typed.split(';').list())
+  expect game.say("hibgceda").count(mark) == 4
+}
+
+test "going back to a helped ending doesn't turn its marks to [x]" {
+  var game = game_after(["aim critic", "hint", "fhibgceda", "bookmark", "again"])
+  for line in ["back", "undo", "a"] {
+    _ = game.say(line)
+    expect game.say("requests").count("[h]") == 4
+  }
+}
+
+test "a player who goes back after each hint, and then follows it, gets no [x]" {
+  var game = game_after(["aim critic", "bookmark"])
+  while game.say("hint").strip_prefix("Try page ") is some(advice) {
+    for line in ["back", advice[..1], "bookmark"] { _ = game.say(line) }
+  }
+
+  expect game.say("requests").contains("[h] The critic")
+  expect not game.say("requests").contains("[x]")
+}
