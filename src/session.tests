@@ -49,6 +49,8 @@ type Step =
   | rewind
   | undo
   | again
+  | bookmark
+  | back
   | why
   | why_page(Page)
   | why_line(Page, LineNumber)
@@ -57,6 +59,7 @@ type Step =
   | nonsense
 
 type Steps = List<Step> where it.size <= 30
+type FewSteps = List<Step> where it.size <= 6
 
 // The real game, and beside it all that the plain one remembers.
 type Session {
@@ -66,6 +69,8 @@ type Session {
   granted_unhelped: List<Text> = [],
   aim: Aim? = none,
   is_helped: Bool = false,
+  bookmark: (List<Page>, Aim?)? = none,
+  was_helped_at_bookmark: Bool = false,
 }
 
 test "every reply in a drawn session is the model's" (steps: Steps) {
@@ -76,6 +81,19 @@ test "every reply in a drawn session is the model's" (steps: Steps) {
   }
 
   session.quit()
+}
+
+// Few of the sessions above return to a bookmark and then finish, which is when the marks show.
+test "every reply is the model's in a session that goes back and plays to the end" (
+  opening: FewSteps,
+  detour: FewSteps,
+  seed: u8,
+) {
+  var session = Session {}
+  for step in opening + [:bookmark] + detour + [:back, :why, :hand_back_loose(seed, true), :back] {
+    session.play(step)
+    session.expect_state()
+  }
 }
 
 test "every reply is the model's in a session that grants every request" {
@@ -144,6 +162,21 @@ fn Session.play(edit self, step: Step) {
       @order = []
       @is_helped = false
       @expect_reply("again", "Another gust! The singers go back to their places.\n{@position()}")
+    }
+    :bookmark => {
+      @bookmark = (@order, @aim)
+      @was_helped_at_bookmark = @is_helped
+      place = if @order.size == 0 { "the start" } else { letters(@order) }
+      @expect_reply("bookmark", "Bookmarked: {place}.\n")
+    }
+    :back => match @bookmark {
+      some((order, aim)) => {
+        @order = order
+        @aim = aim
+        if @was_helped_at_bookmark { @is_helped = true }
+        @expect_reply("back", "Back to the bookmark.\n{@position()}")
+      }
+      none => @expect_reply("back", "There is no bookmark.\n")
     }
     :why => match @order.last() {
       some(page) => @expect_reply("why", @why(page, none))

@@ -18,8 +18,10 @@ expect_in_time hint 'Try page F, which leaves 14741 ways.'
 expect_in_time ecabdfghi 'Priest: no way since page E. Take back 9 pages.'
 expect_in_time aim 'Mother: no way since page E. Take back 9 pages.'
 expect_in_time hint 'Priest: no way since page E. Take back 9 pages.'
+expect_in_time bookmark 'Bookmarked: E C A B D F G H I.'
 expect_in_time rewind 'Priest: 69639 ways.'
 expect_in_time again 'Priest: 69639 ways.'
+expect_in_time back 'Priest: no way since page E. Take back 9 pages.'
 
 echo quit >&3
 wait $!
