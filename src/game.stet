@@ -82,8 +82,9 @@ pub fn Game.welcome(self) -> List<Text> {
 
 // Returns the lines to print.
 pub fn Game.respond(edit self, line: Str) -> List<Text> {
-  claim match (commands.parse(line), old @aim) {
-    (some(:rewind), some(request)) => is_last_chance(request, @order.pages, old @order.pages)
+  claim match (commands.parse(line), old @aim, old @bookmark) {
+    (some(:rewind), some(request), _) => is_last_chance(request, @order.pages, old @order.pages)
+    (some(:back), _, some(bookmark)) => @order.pages == bookmark.order.pages
     else => @order.pages == pages_after(old @order.pages, commands.parse(line))
   }
 
@@ -105,12 +106,23 @@ pub fn Game.respond(edit self, line: Str) -> List<Text> {
     else => identical(@granted, old @granted)
   }
 
-  claim @aim == aim_after(old @aim, old @granted, commands.parse(line))
+  claim match (commands.parse(line), old @bookmark) {
+    (some(:back), some(bookmark)) => @aim == bookmark.aim
+    else => @aim == aim_after(old @aim, old @granted, commands.parse(line))
+  }
 
-  // A performance is helped from when `hint` names a page until `again`.
+  // Only `bookmark` changes the bookmark.
+  claim @bookmark == match commands.parse(line) {
+    some(:bookmark) => some(Bookmark { order: @order, aim: @aim, is_helped: @is_helped })
+    else => old @bookmark
+  }
+
+  // A performance is helped from when `hint` names a page, or `back` returns to a helped one, until
+  // `again`.
   claim match commands.parse(line) {
     some(:hint) => gives_hint(old self, result, self)
     some(:again) => not @is_helped
+    some(:back) if old @bookmark is some(bookmark) and bookmark.is_helped => @is_helped
     else => @is_helped == old @is_helped
   }
 
@@ -146,6 +158,32 @@ pub fn Game.respond(edit self, line: Str) -> List<Text> {
       [@farewell()]
     }
   }
+}
+
+// Nothing calls this. It proves that no commands between `bookmark` and `back` can lose the
+// player's place or hide the help that led there, and that neither command changes what's granted.
+pub fn keeps_my_place(take game: Game, bookmark: Str, between: [Text], back: Str) -> Bool {
+  require commands.parse(bookmark) is some(:bookmark), commands.parse(back) is some(:back)
+  require between.all(line => commands.parse(line) is not some(:bookmark))
+  claim result
+
+  var played = copy game
+  _ = played.respond(bookmark)
+  if played.granted != game.granted { return false }
+
+  spec kept = played.bookmark
+  for line in between {
+    invariant played.bookmark == kept
+
+    _ = played.respond(line)
+  }
+
+  away = copy played
+  _ = played.respond(back)
+  played.order.pages == game.order.pages
+    and played.aim == game.aim
+    and played.granted == away.granted
+    and (played.is_helped or not (game.is_helped or away.is_helped))
 }
 
 spec fn pages_after(pages: [Page], command: Command?) -> [Page] {
