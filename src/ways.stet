@@ -60,6 +60,7 @@ fn count_from(
 
   var total = 0
   for at, page in loose {
+    // The total so far is the ways that go on with one of the first `at` loose pages.
     invariant total == ways_through(request, pages, loose, at)
 
     total += count_after(request, pages, so_far, loose, page)
