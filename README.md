@@ -24,6 +24,7 @@ filled in. The audience has seven requests to aim for. Of the 362,880 orders, 41
 | `hint` | ask which page leaves your aim the most ways |
 | `rewind` | take back just enough pages to have a way to your aim again |
 | `undo`, `again` | take back the last page, or all of them |
+| `bookmark`, `back` | keep your place, or return to it |
 | `help`, `quit` | |
 
 After `f`, page B has Tonio give the ring to Lucinda. But type `f g b`, and it goes like this:
@@ -56,6 +57,14 @@ If you have no aim, `hint` aims at the first request that isn't granted. Once it
 the performance is *helped* until you type `again`, and the requests that it newly grants are marked
 `[h]`. They count as granted, and become `[x]` when you grant them without help.
 
+### Keeping your place
+`bookmark` keeps the pages performed so far and your aim, in place of any earlier bookmark. `back`
+returns to them as often as you like, even after `undo`, `rewind` or `again`. Requests that you
+granted in between stay granted. The bookmark isn't saved when the program ends.
+
+`back` doesn't undo a hint. The performance is helped if it was when you typed `bookmark`, or if it
+is when you type `back`. To shed a hint that came after the bookmark, type `again` and then `back`.
+
 ## What's proved
 Each proof is about the calls that return. That the game never crashes is only tested.
 
@@ -63,7 +72,7 @@ Each proof is about the calls that return. That the game never crashes is only t
 - No page is in the running order twice, and the order counts as complete just when each page is in
   it once. A performance has one scene for each page, in that order, with each of its lines in turn.
 - A batch is taken whole, unless it would repeat a page, and then none of it is. `undo` takes back
-  just the last page, and `again` all of them. No other command but `rewind` changes the order.
+  just the last page, and `again` all of them. Only `rewind` and `back` also change the order.
 - Handing back more pages never changes what the earlier ones meant or did.
 
 **The references**
@@ -108,14 +117,20 @@ Each proof is about the calls that return. That the game never crashes is only t
 - `hint` names a page just when the aim has a way and a page is left. That page leaves the most
   ways, which is at least one, and is the earliest in a tie. So rewinding and then following each
   hint ends in an order that grants the aim.
-- Only `aim` with a name or `off`, and `hint` with no aim, change the aim.
-- A performance is helped from when `hint` names a page until `again`. A request becomes `[x]` just
-  when an unhelped performance grants it, and then stays so.
+- Only `aim` with a name or `off`, `hint` with no aim, and `back` change the aim.
+- A performance is helped from when `hint` names a page, or `back` returns to a helped one, until
+  `again`. A request becomes `[x]` just when an unhelped performance grants it, and then stays so.
+
+**The bookmark**
+- After `back`, the pages, their order and the aim are as they were at the last `bookmark`, whatever
+  came in between.
+- Neither command grants a request, takes one away or changes its mark.
+- `bookmark` leaves the order, the aim and the help alone, and so does `back` with no bookmark.
 
 Those start from a command that has been parsed and a script that has been read. The proofs about
 `why` and the note end at their sentences, and take these on trust: the wrapping into rows, the
 joining of lists, the cast's names, the lines' labels and the words for each protest and remark. The
-proofs about outlooks, hints and marks end before they're put into words.
+proofs about outlooks, hints, marks and the bookmark end before they're put into words.
 
 ## What's only tested
 - Reading the commands and the script, and all that the proofs above take on trust.
@@ -126,6 +141,7 @@ proofs about outlooks, hints and marks end before they're put into words.
 - Which requests a performance grants, and that each of them can be granted.
 - The words of an outlook, a hint and a rewind, which replies end with the outlook, and how a mark
   is shown and announced.
+- What `bookmark` and `back` print.
 - That the slowest answers take under two seconds.
 
 A plain model of the rules works out the text that the game should print, and the two are compared
@@ -133,8 +149,9 @@ exactly:
 - on random orders and all of the flawless ones, for the transcript, `why`, `stage`, the note and
   the requests
 - on made-up lines and operas, which reach protests and endings that the script can't
-- on drawn sessions that mix pages, refused batches, `undo`, `again`, aims, hints, `rewind` and
-  questions, after each command. Their aims are the four requests that need a flawless night
+- on drawn sessions that mix pages, refused batches, `undo`, `again`, aims, hints, `rewind`,
+  `bookmark`, `back` and questions, after each command. Their aims are the four requests that need a
+  flawless night
 - on the count of ways for all seven requests, with up to four pages left
 
 The model reads the same script as the game, so another test checks that each line's prose tells the
