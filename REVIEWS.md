@@ -1,0 +1,30 @@
+# Reviews
+
+## 2027-01-07, after the bookmark (66f9910)
+No bug found.
+
+### For the owner to decide
+README.md or NOTES.md allows each of these. A `;` here stands for a new line.
+
+1. **`back` doesn't forget a hint, though the ticket says that play goes on "as if I had typed
+   nothing in between".** `fhi; bookmark; bgceda` earns four `[x]`.
+   `fhi; bookmark; again; aim doctor; hint; back; bgceda` earns four `[h]`, though the hint was for
+   another request, in another performance. Neither `back` nor any other command shows that the
+   performance is helped until its last page. This is the open question in NOTES.md.
+2. **That doesn't stop hints from earning an `[x]`.** After `aim critic; bookmark`, type
+   `hint; again; back`, the hinted page and `bookmark`, nine times. Hints name every page, and the
+   critic's request is `[x]`. So the rule in 1 costs a cheat just one more word for each page.
+   Decide the two together.
+3. **`again` doesn't always end the help, though the game's `help` says that it does.**
+   `aim critic; hint; f; bookmark; again; back; hibgceda` earns `[h]`. README.md explains why, but
+   the game doesn't.
+
+### What was tried
+- All 362,880 orders, against a separate model of the rules. Every meaning and flag agreed, as did
+  which lines were protested.
+- 181,000 random commands in 905 games, mixing pages, `undo`, `again`, all seven aims, `hint`,
+  `rewind`, `bookmark` and `back`. Every position, outlook, hint and mark agreed with that model.
+- `back` with no bookmark, to the start, to a finished order, after `again`, and 20,000 times over.
+- Odd line numbers for `why`, extra words, commas, tabs, CRLF, bytes that aren't text, a 20 MB line,
+  closed input, a full disk, and the game piped into itself. Nothing crashed on what was typed.
+- The slowest `aim`, `hint`, `rewind` and `back`. Each took under 0.6 s, even on one core.
