@@ -66,31 +66,34 @@ granted in between stay granted. The bookmark isn't saved when the program ends.
 is when you type `back`. To shed a hint that came after the bookmark, type `again` and then `back`.
 
 ## What's proved
-Each proof is about the calls that return. That the game never crashes is only tested.
+The proofs cover what the game works out once it has read a command. They don't cover reading the
+command or the script, or most of the printing, and they don't show that the game never crashes or
+hangs. Those are [only tested](#whats-only-tested).
 
 **The pages**
-- No page is in the running order twice, and the order counts as complete just when each page is in
-  it once. A performance has one scene for each page, in that order, with each of its lines in turn.
-- A batch is taken whole, unless it would repeat a page, and then none of it is. `undo` takes back
-  just the last page, and `again` all of them. Only `rewind` and `back` also change the order.
+- No page is in the order twice, and the order is complete just when it has all nine. The pages are
+  performed in that order, line by line.
+- Pages that you type together are all taken, unless one would be a repeat, and then none is.
+- `undo` takes back just the last page, and `again` all of them. The only other commands that change
+  the order are `rewind` and `back`.
 - Handing back more pages never changes what the earlier ones meant or did.
 
 **The references**
-- The list of mentions holds just the names that the narrator has read and the references that had
-  a meaning, in order, each with its line.
-- Every reference in a performance is resolved from the mentions before it and from who is already
-  in its line. A pronoun takes the latest mention that fits. So does "the other one" if the line has
-  a singer, and "the other man" if it has a man. Otherwise they pass over that mention, and take the
-  latest that fits and is somebody else. No reference gives anybody a second part in a line.
+- Every name that the narrator reads is a mention, and so is every reference that has a meaning.
+  Nothing else is.
+- A pronoun takes the latest mention that fits. Nobody fits who is already in its line.
+- "The other one" does the same if its line has a singer, and "the other man" if it has a man.
+  Otherwise they pass over the latest who fits, and take the one before.
 - A line is flagged just when one of its references has no possible meaning: nobody who fits has
   been mentioned, or only the one whom "other" passes over. So "the other one" always has a meaning
   if its line has a singer, and a singer outside the line has been mentioned.
 
 **The stage**
-- The stage starts bare, and changes only by the lines that are done, in order. A line's deed is its
-  verb's, with the singers and prop that were meant. A flagged or protested line changes nothing.
-- The singers protest at just those deeds that the rules of the stage call impossible. A protest is
-  true of the singer who makes it, and is a reason that the deed can't be done.
+- At first, every prop is on the grass, and nobody has loved, wronged, married or died.
+- The singers act out each line in turn, with the people and the prop that it meant. Nothing else
+  changes the stage, and a flagged or protested line changes nothing.
+- The singers protest just when NOTES.md makes a deed impossible. A protest is true of the singer
+  who makes it, and is a reason that the deed can't be done.
 - A deed that's done has the effect that NOTES.md gives it, and leaves every other prop, love,
   marriage, life and wrong alone. It gets a remark just when one is due, and the remark is true.
 - The dead change nothing. Nobody dies unless stabbed by the dagger's holder. A prop moves only when
@@ -99,49 +102,56 @@ Each proof is about the calls that return. That the game never crashes is only t
 
 **What the player is told**
 - `why` explains just the page or line that was asked about, if it has been performed, with a reason
-  for each reference. The reason names the meaning that was performed, and the line that it came
-  from, or says that there was none. It sets somebody aside just when "other" passed over them, or
-  they were of the right kind, more recent and already in the line.
-- The three acts that `note` gives tell each line that was done, once and in order, with its remark.
-  Every phrase is replaced by the name of its meaning. The cuts are just the protested lines, each
-  with its protest, and then the flagged ones.
+  for each reference. The reason names the meaning that was performed and the line that it came
+  from, or says that there was none.
+- The reason also names anybody more recent who was skipped, either because "other" passed over them
+  or because they were already in the line. It names nobody else.
+- The three acts that `note` gives tell each line that was done, once and in order, with its remark
+  and with every name filled in. The note's list of cuts has just the protested lines, each with its
+  protest, and then the numbers of the flagged ones.
+
+**Requests and marks**
 - Only handing back the last page grants a request, and nothing takes one away.
+- A request becomes `[x]` just when an unhelped performance grants it, and then stays so.
+- A performance becomes helped just when `hint` names a page, or `back` returns to a bookmark that
+  was kept while helped. Only `again` clears that. So an `[x]` doesn't show that you never saw a
+  hint for that order.
 
 **Aims and hints**
 - A request's count of ways is the number of complete orders that begin with the pages so far and
-  grant it. They're counted by rehearsing, and a rehearsal grants just what the performance would.
-- The outlook gives that count, or says that the order is complete and grants the request. With no
-  way, it names the earliest page after which there was none, and the fewest pages to take back.
-- With an aim, `rewind` leaves the longest start of the order that has a way. With no aim, it leaves
-  the order alone.
-- `hint` names a page just when the aim has a way and a page is left. That page leaves the most
-  ways, which is at least one, and is the earliest in a tie. So rewinding and then following each
-  hint ends in an order that grants the aim.
+  would grant it if you played them.
+- An outlook is worked out rightly for any request and order. It's that count, or that the complete
+  order grants the request. With no way left, it's the page that lost the last one, and the fewest
+  pages to take back. That you're shown the outlook for your own aim and order is only tested.
+- With an aim, `rewind` takes back the fewest pages that leave a way. With no aim, it takes back
+  none.
+- `hint` picks a page just when the aim has a way and a page is left. That page leaves the most
+  ways, which is at least one, and is the earliest letter in a tie. So rewinding and then following
+  each hint ends in an order that grants the aim.
 - Only `aim` with a name or `off`, `hint` with no aim, and `back` change the aim.
-- A performance is helped from when `hint` names a page, or `back` returns to a helped one, until
-  `again`. A request becomes `[x]` just when an unhelped performance grants it, and then stays so.
 
 **The bookmark**
 - After `back`, the pages, their order and the aim are as they were at the last `bookmark`, whatever
   came in between.
 - Neither command grants a request, takes one away or changes its mark.
-- `bookmark` leaves the order, the aim and the help alone, and so does `back` with no bookmark.
-
-Those start from a command that has been parsed and a script that has been read. The proofs about
-`why` and the note end at their sentences, and take these on trust: the wrapping into rows, the
-joining of lists, the cast's names, the lines' labels and the words for each protest and remark. The
-proofs about outlooks, hints, marks and the bookmark end before they're put into words.
+- `bookmark` doesn't change the order, the aim or whether the performance is helped. Nor does `back`
+  with no bookmark.
 
 ## What's only tested
-- Reading the commands and the script, and all that the proofs above take on trust.
+- Reading the commands and the script, and that the game never crashes or hangs.
+- That a new game starts with no page performed, no request granted, no aim and no bookmark, and
+  isn't helped.
+- What each request asks for, such as that the critic's needs Tonio dead, and that each can be
+  granted. The proofs about requests, ways and hints all rely on the game's own test of a request.
+- In `why` and the note: the names of the cast, the line numbers, the words of each protest and
+  remark, and how lists are joined and long lines wrapped.
 - What's printed as pages are handed back, including the flags, the protests and the note that
   follows the last page.
 - The note's title, genre and last curtain, and what `stage`, `pages` and `requests` print.
 - Which protest is made when several are true.
-- Which requests a performance grants, and that each of them can be granted.
-- The words of an outlook, a hint and a rewind, which replies end with the outlook, and how a mark
-  is shown and announced.
-- What `bookmark` and `back` print.
+- What's printed for an outlook, a hint, `rewind`, `bookmark` and `back`, including the numbers and
+  page letters, and which replies end with the outlook.
+- How a mark is shown and announced.
 - That the slowest answers take under two seconds.
 
 A plain model of the rules works out the text that the game should print, and the two are compared
