@@ -28,3 +28,25 @@ README.md or NOTES.md allows each of these. A `;` here stands for a new line.
 - Odd line numbers for `why`, extra words, commas, tabs, CRLF, bytes that aren't text, a 20 MB line,
   closed input, a full disk, and the game piped into itself. Nothing crashed on what was typed.
 - The slowest `aim`, `hint`, `rewind` and `back`. Each took under 0.6 s, even on one core.
+
+## 2027-01-07, a second look (6b0bed7)
+No bug found, and nothing new for the owner to decide. The three points above are still open. That
+review checked what the game works out, so this one checked what it prints and how it runs.
+
+### What was tried
+- Every order of two or more pages, finished or not (986,400), against a separate model, word for
+  word. That covered the transcript, flags, remarks, which protest is made, `why`, `stage`, and the
+  note's title, genre, acts, curtain and cuts. No row was over 80 columns.
+- Reading each kind of protest, flag, remark, title and reason that those orders print, and the
+  longest accounts of a singer. None was false or misleading.
+- 500 games that wander off and go `back`, against the same pages played straight through. What
+  followed was the same, apart from the requests that were announced.
+- 6,000 random commands without `bookmark` or `back`, against the build from before them (cfe5a3b).
+  Only the help's new row differed.
+- A terminal: Ctrl-D on an empty line and in mid-line, Ctrl-C during `aim`, Ctrl-Z with `bg` and
+  `fg`, a resize, an arrow key and several lines pasted at once.
+- Output through a pipe, non-blocking pipes, a slow reader, a command that arrives in two pieces, a
+  byte-order mark, no last newline, a folder as input, and unknown arguments.
+- `aim` from 154 positions on one core, including a finished order for every pair of opening pages.
+  The slowest took 0.44 s. Eight games that asked at once took 1.2 s in all.
+- One game of 130,000 commands. Memory stayed near 2 MB, and the game used no processor while idle.
