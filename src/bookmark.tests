@@ -132,3 +132,80 @@ test "a player who goes back after each hint, and then follows it, gets no [x]" 
   expect game.say("requests").contains("[h] The critic")
   expect not game.say("requests").contains("[x]")
 }
+
+test "back says that a hint since the bookmark still counts, as often as it's typed" {
+  var game = game_after(["fhi", "bookmark", "again", "aim doctor", "hint"])
+  for _ in 0..2 {
+    expect game.say("back") == """
+      Back to the bookmark.
+      Your hint still counts as help. To go on without it, type again and then back.
+      Performed: F H I. In the orchestra: A B C D E G.
+      """
+  }
+
+  expect_tragedy_announced(game.respond("bgceda"), "[h]")
+}
+
+test "again and then back sheds a hint that came after the bookmark" {
+  var game = game_after(["fhi", "bookmark", "again", "aim doctor", "hint", "back", "again"])
+  expect game.say("back")
+    == "Back to the bookmark.\nPerformed: F H I. In the orchestra: A B C D E G."
+  expect_tragedy_announced(game.respond("bgceda"), "[x]")
+}
+
+const back_to_helped_bookmark = """
+  Back to the bookmark.
+  A hint helped you to this bookmark. Type again to start afresh without help.
+  Performed: F. In the orchestra: A B C D E G H I.
+  Critic: 2 ways.
+  """
+
+test "back says that a hint led to the bookmark, even after an unhelped performance" {
+  var game = game_after(["aim critic", "hint", "f", "bookmark", "again"])
+  expect game.say("back") == back_to_helped_bookmark
+  expect_tragedy_announced(game.respond("hibgceda"), "[h]")
+
+  _ = game.say("again")
+  expect_tragedy_announced(game.respond("fhibgceda"), "[x]")
+  expect game.say("back") == back_to_helped_bookmark
+  expect game.say("requests").count("[x]") == 4
+}
+
+test "with hints on both sides of the bookmark, back speaks only of the one before" {
+  var game = game_after(["aim critic", "hint", "f", "bookmark", "hint"])
+  expect game.say("back") == back_to_helped_bookmark
+}
+
+test "back says nothing of a hint that named no page" {
+  var game = game_after(["aim critic", "f b", "bookmark"])
+  expect game.say("hint") == "Critic: no way since page B. Take back 1 page."
+  expect game.say("back") == """
+    Back to the bookmark.
+    Performed: F B. In the orchestra: A C D E G H I.
+    Critic: no way since page B. Take back 1 page.
+    """
+}
+
+test "with no bookmark, back says nothing of a hint" {
+  var game = game_after(["hint"])
+  expect game.say("back") == "There is no bookmark."
+}
+
+test "back to a complete order says that a hint still counts, and leaves each [x]" {
+  var game = game_after(["fhibgceda", "bookmark", "undo", "aim critic", "hint"])
+  expect game.say("back") == """
+    Back to the bookmark.
+    Your hint still counts as help. To go on without it, type again and then back.
+    Every page has been performed. Type again for a new order.
+    """
+  expect game.say("requests").count("[x]") == 4
+}
+
+// The order F H I B G C E D A grants these four requests.
+fn expect_tragedy_announced(rows: [Text], mark: Str) {
+  announced = rows.filter(row => row.starts_with("  ["))
+  expect announced.size == 4
+  for at, name in ["priest", "prompter", "conductor", "critic"] {
+    expect announced[at].starts_with("  {mark} The {name}")
+  }
+}
