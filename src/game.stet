@@ -186,6 +186,30 @@ pub fn keeps_my_place(take game: Game, bookmark: Str, between: [Text], back: Str
     and (played.is_helped or not (game.is_helped or away.is_helped))
 }
 
+// Nothing calls this. It proves that `back` warns of help just when the player is helped, and that
+// a player who does as the warning says is helped no longer.
+pub fn warns_me_of_help(take game: Game, back: Str, again: Str) -> Bool {
+  require commands.parse(back) is some(:back), commands.parse(again) is some(:again)
+  require game.bookmark is not none
+  claim result
+
+  var played = copy game
+  rows = played.respond(back)
+  was_helped = played.is_helped
+  if rows.has("A hint helped you to this bookmark. Type again to start afresh without help.") {
+    _ = played.respond(again)
+  } else if rows.has(
+    "Your hint still counts as help. To go on without it, type again and then back."
+  ) {
+    _ = played.respond(again)
+    _ = played.respond(back)
+  } else {
+    return not was_helped
+  }
+
+  was_helped and not played.is_helped
+}
+
 spec fn pages_after(pages: [Page], command: Command?) -> [Page] {
   match command {
     some(:hand_back(batch)) if every page: Page { (pages + batch).count_of(page) <= 1 } =>

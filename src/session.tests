@@ -174,7 +174,7 @@ fn Session.play(edit self, step: Step) {
         @order = order
         @aim = aim
         if @was_helped_at_bookmark { @is_helped = true }
-        @expect_reply("back", "Back to the bookmark.\n{@position()}")
+        @expect_reply("back", "Back to the bookmark.\n{@warning()}{@position()}")
       }
       none => @expect_reply("back", "There is no bookmark.\n")
     }
@@ -324,6 +324,15 @@ fn Session.progress(self) -> Text {
     0 => "In the orchestra: A B C D E F G H I.\n"
     9 => "Every page has been performed. Type again for a new order.\n"
     else => "Performed: {letters(@order)}. In the orchestra: {letters(@loose())}.\n"
+  }
+}
+
+fn Session.warning(self) -> Text {
+  if not @is_helped { return "" }
+  if @was_helped_at_bookmark {
+    "A hint helped you to this bookmark. Type again to start afresh without help.\n"
+  } else {
+    "Your hint still counts as help. To go on without it, type again and then back.\n"
   }
 }
 
