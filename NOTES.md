@@ -1,10 +1,7 @@
 # Notes
 
 ## Open questions about the spec
-- Should `back` forget a hint that was given after the bookmark? The ticket says that play goes on
-  "as if I had typed nothing in between". But then `bookmark`, `hint` and `back` before each page
-  would earn an `[x]` for an order that the hints dictated, against rule 11. The ticket doesn't name
-  that rule, so it's kept: the performance stays helped until `again`, as it does after `undo`.
+None.
 
 ## Rules that must always hold
 1. Each page is performed exactly once, in the order that I handed it back.
@@ -24,6 +21,8 @@
 12. After `back`, the pages performed, their order and the aim are those that I bookmarked, whatever
     I did in between.
 13. `bookmark` and `back` never grant a request, and never take one away.
+14. When `back` finds a bookmark, it tells me that I'm helped exactly when I am.
+15. The advice that `back` gives is true: if I follow it, I'm no longer helped.
 
 ## Other rules
 - What "fits" is grammar alone: "he" fits a man, "she" a woman and "it" a prop, and nobody plays two
@@ -78,6 +77,7 @@
   an unhelped one later grants it, it becomes `[x]` and is announced again. An `[x]` never changes.
 - There is one bookmark, which only the next `bookmark` replaces. `bookmark` names the pages that
   have been performed, and changes nothing else. Neither it nor `back` takes any more words.
-- `back` prints that it's back, the progress line and any outlook, even if I'm there already. It
-  prints no page and no program note. With no bookmark, it says so and changes nothing.
+- `back` prints that it's back, any warning of help, the progress line and any outlook, even if I'm
+  there already. It prints no page and no program note. With no bookmark, it says only that, even if
+  I'm helped, and changes nothing.
 - No answer takes over two seconds. Nothing looks ahead until the player aims or asks for a hint.

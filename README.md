@@ -63,7 +63,14 @@ returns to them as often as you like, even after `undo`, `rewind` or `again`. Re
 granted in between stay granted. The bookmark isn't saved when the program ends.
 
 `back` doesn't undo a hint. The performance is helped if it was when you typed `bookmark`, or if it
-is when you type `back`. To shed a hint that came after the bookmark, type `again` and then `back`.
+is when you type `back`. Then `back` warns you, and says how to shed the help. It prints the first
+of these lines if the bookmark was kept while you were helped, and otherwise the second:
+
+    A hint helped you to this bookmark. Type again to start afresh without help.
+    Your hint still counts as help. To go on without it, type again and then back.
+
+`again` and then `back` to an unhelped bookmark is unhelped, just as `again` and retyping the pages
+is. So a player who is set on it can turn hints into an `[x]`.
 
 ## What's proved
 The proofs cover what the game works out once it has read a command. They don't cover reading the
@@ -136,6 +143,8 @@ hangs. Those are [only tested](#whats-only-tested).
 - Neither command grants a request, takes one away or changes its mark.
 - `bookmark` doesn't change the order, the aim or whether the performance is helped. Nor does `back`
   with no bookmark.
+- When `back` finds a bookmark, its reply has one of the two warnings just when it leaves you
+  helped. If you then do as the warning says, you're no longer helped.
 
 ## What's only tested
 - Reading the commands and the script, and that the game never crashes or hangs.
@@ -150,7 +159,8 @@ hangs. Those are [only tested](#whats-only-tested).
 - The note's title, genre and last curtain, and what `stage`, `pages` and `requests` print.
 - Which protest is made when several are true.
 - What's printed for an outlook, a hint, `rewind`, `bookmark` and `back`, including the numbers and
-  page letters, and which replies end with the outlook.
+  page letters, and which replies end with the outlook. That `back` warns of help is proved, but not
+  which of the two warnings it picks, or where in the reply it comes.
 - How a mark is shown and announced.
 - That the slowest answers take under two seconds.
 

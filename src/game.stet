@@ -359,7 +359,15 @@ fn Game.go_back(edit self) -> List<Text> {
 
   // Help from either side of the bookmark counts, or hints could lead to an [x].
   @is_helped = @is_helped or bookmark.is_helped
-  ["Back to the bookmark."] + @position()
+  warning: List<Text> = if bookmark.is_helped {
+    ["A hint helped you to this bookmark. Type again to start afresh without help."]
+  } else if @is_helped {
+    ["Your hint still counts as help. To go on without it, type again and then back."]
+  } else {
+    []
+  }
+
+  ["Back to the bookmark."] + warning + @position()
 }
 
 // If the page or line has been performed, the answer is the explanation of just that.
