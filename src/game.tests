@@ -126,6 +126,19 @@ test "the help gives bookmark and back on one row" {
     == ["  bookmark      keep your place, and type back to return to it"]
 }
 
+test "the welcome and the help say that a bookmark remembers help" {
+  expect paragraph_on_hints(each(Game.new().welcome().join("\n"), reply(["help"]))) == """
+    Once hint has named a page, and until you type again, the requests that you
+    grant are marked [h], for helped. Grant one without help, and its h turns to x.
+    If you keep a bookmark while helped, going back to it makes you helped again.
+    """
+}
+
+fn paragraph_on_hints(text: Str) -> Text {
+  text.split_text("\n\n").first_where(paragraph => paragraph.contains("[h]"))
+    else panic("no paragraph explains [h]")
+}
+
 test "why says which mention each reference took, and what it passed by" {
   expect reply(["f b h d a", "why"]) == """
       A1  The other man, pale with jealousy, seizes the dagger.
