@@ -1,5 +1,5 @@
 import random
-import ./helpers { expect_in_order, flat }
+import ./helpers { expect_in_order, flat, order_of }
 import ./model { flawless_orders, model_of }
 import ./model_text { checkbox_text, note_text, performed_text, stage_text, text_of, why_text }
 import ./stage { Stage }
@@ -132,6 +132,53 @@ test "the welcome and the help say that a bookmark remembers help" {
     grant are marked [h], for helped. Grant one without help, and its h turns to x.
     If you keep a bookmark while helped, going back to it makes you helped again.
     """
+}
+
+test "the help's paragraph on hints names every command that changes whether I'm helped" (
+  command: Command,
+) {
+  line = spelled(command)
+  order = order_of("fhibgce")  // It has a way for the critic, and few orders are left to count.
+  bookmarks: List<Bookmark?> = [
+    none,
+    Bookmark { order, aim: :critic, is_helped: false },
+    Bookmark { order, aim: :critic, is_helped: true },
+  ]
+  for is_helped in [false, true] {
+    for bookmark in bookmarks {
+      var game = Game { order, aim: :critic, is_helped, bookmark }
+      _ = game.respond(line)
+      if game.is_helped != is_helped {
+        words = paragraph_on_hints(help).words().map(word => "{word.trim_chars(punctuation)}")
+        expect words.has("{line.cut(' ').0}")
+      }
+    }
+  }
+}
+
+fn spelled(command: Command) -> Text {
+  match command {
+    :hand_back(pages) => letters(pages)
+    :why(:last_page) => "why"
+    :why(:page(page)) => "why {page.name}"
+    :why(:line(place)) => "why {place.page.name}{place.line_number}"
+    :pages => "pages"
+    :stage => "stage"
+    :note => "note"
+    :requests => "requests"
+    :outlooks => "aim"
+    :aim(:at(request)) => "aim {request.name}"
+    :aim(:off) => "aim off"
+    :aim(:unknown) => "aim tenor"
+    :hint => "hint"
+    :rewind => "rewind"
+    :undo => "undo"
+    :again => "again"
+    :bookmark => "bookmark"
+    :back => "back"
+    :help => "help"
+    :quit => "quit"
+  }
 }
 
 fn paragraph_on_hints(text: Str) -> Text {
