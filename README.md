@@ -55,7 +55,8 @@ complete order that begins with the pages handed back so far, and would grant th
 
 If you have no aim, `hint` aims at the first request that isn't granted. Once it has named a page,
 the performance is *helped* until you type `again`, and the requests that it newly grants are marked
-`[h]`. They count as granted, and become `[x]` when you grant them without help.
+`[h]`. They count as granted, and become `[x]` when you grant them without help. If you keep a
+bookmark while helped, going `back` to it makes you helped again.
 
 ### Keeping your place
 `bookmark` keeps the pages performed so far and your aim, in place of any earlier bookmark. `back`
@@ -162,6 +163,7 @@ hangs. Those are [only tested](#whats-only-tested).
   page letters, and which replies end with the outlook. That `back` warns of help is proved, but not
   which of the two warnings it picks, or where in the reply it comes.
 - How a mark is shown and announced.
+- That the help's paragraph on hints names each command that changes whether you're helped.
 - That the slowest answers take under two seconds.
 
 A plain model of the rules works out the text that the game should print, and the two are compared

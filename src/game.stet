@@ -29,6 +29,7 @@ const help = """
 
   Once hint has named a page, and until you type again, the requests that you
   grant are marked [h], for helped. Grant one without help, and its h turns to x.
+  If you keep a bookmark while helped, going back to it makes you helped again.
 
   A pronoun takes the most recently mentioned man, woman or prop that isn't
   already in its line. "The other one" takes the latest singer who isn't in its

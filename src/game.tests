@@ -121,8 +121,8 @@ test "the help gives the commands that look ahead, and explains the mark for a h
   ])
 }
 
-test "the help gives bookmark and back on one row" {
-  expect reply(["help"]).lines().filter(row => row.contains("bookmark"))
+test "the help's list of commands gives bookmark and back on one row" {
+  expect reply(["help"]).lines().filter(row => row.starts_with("  ") and row.contains("bookmark"))
     == ["  bookmark      keep your place, and type back to return to it"]
 }
 
