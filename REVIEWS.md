@@ -4,13 +4,16 @@
 No bug found.
 
 ### For the owner to decide
-README.md or NOTES.md allows each of these. A `;` here stands for a new line.
+The owner has since settled all three. Who is helped stays as it was, and so does the limit in 2.
+`back` now warns of help, and the game's `help` says that a bookmark remembers it.
+
+README.md or NOTES.md allowed each of these. A `;` here stands for a new line.
 
 1. **`back` doesn't forget a hint, though the ticket says that play goes on "as if I had typed
    nothing in between".** `fhi; bookmark; bgceda` earns four `[x]`.
    `fhi; bookmark; again; aim doctor; hint; back; bgceda` earns four `[h]`, though the hint was for
    another request, in another performance. Neither `back` nor any other command shows that the
-   performance is helped until its last page. This is the open question in NOTES.md.
+   performance is helped until its last page. This was the open question in NOTES.md.
 2. **That doesn't stop hints from earning an `[x]`.** After `aim critic; bookmark`, type
    `hint; again; back`, the hinted page and `bookmark`, nine times. Hints name every page, and the
    critic's request is `[x]`. So the rule in 1 costs a cheat just one more word for each page.
@@ -30,7 +33,7 @@ README.md or NOTES.md allows each of these. A `;` here stands for a new line.
 - The slowest `aim`, `hint`, `rewind` and `back`. Each took under 0.6 s, even on one core.
 
 ## 2027-01-07, a second look (6b0bed7)
-No bug found, and nothing new for the owner to decide. The three points above are still open. That
+No bug found, and nothing new for the owner to decide. The three points above were still open. That
 review checked what the game works out, so this one checked what it prints and how it runs.
 
 ### What was tried
