@@ -6,37 +6,36 @@ None.
 ## Rules that must always hold
 1. Each page is performed exactly once, in the order that I handed it back.
 2. A pronoun takes the most recently mentioned candidate that fits.
-3. A reference is flagged when it has no possible meaning, and only then. Nobody guesses for it.
+3. A reference is flagged when it has no possible meaning, and only then. Nobody guesses for it. So
+   "the other one" is never flagged when its line already has a singer and a singer outside that
+   line has been mentioned.
 4. Nothing impossible happens on stage. A singer protests, and everything stays as it was.
 5. When I ask what a reference meant, I'm told the meaning that was performed, and the true reason.
 6. The program note tells the plot that was performed, with every name filled in.
-7. "The other one" is never flagged when its line already has a singer and a singer outside that
-   line has been mentioned.
-8. Every request can be granted.
-9. The outlook is true. It counts exactly the orders that would really grant the request, and
-   looking ahead grants nothing.
-10. From any position, with an aim, if I rewind when there's no way and then follow each hint, the
-    finished performance grants that request.
-11. A request is marked `[x]` only if an unhelped performance granted it.
-12. After `back`, the pages performed, their order and the aim are those that I bookmarked, whatever
+7. Every request can be granted. From any position, if I aim at it, rewind when there's no way and
+   then follow each hint, the finished performance grants it.
+8. The outlook is true. It counts exactly the orders that would really grant the request.
+9. Only a complete performance grants a request, and nothing takes one away. So looking ahead,
+   `bookmark` and `back` grant nothing.
+10. A request is marked `[x]` only if an unhelped performance granted it.
+11. After `back`, the pages performed, their order and the aim are those that I bookmarked, whatever
     I did in between.
-13. `bookmark` and `back` never grant a request, and never take one away.
-14. When `back` finds a bookmark, it tells me that I'm helped exactly when I am.
-15. The advice that `back` gives is true: if I follow it, I'm no longer helped.
+12. When `back` finds a bookmark, it tells me that I'm helped exactly when I am. If I follow its
+    advice, I'm no longer helped.
 
 ## Other rules
-- What "fits" is grammar alone: "he" fits a man, "she" a woman and "it" a prop, and nobody plays two
-  parts in one line. A pronoun doesn't look ahead for a meaning that would make its line possible.
-- A pronoun that follows a name on its own page may mean the same in every order. Five do.
-- When a page is taken back, the performance is worked out afresh, as if that page had never been
-  handed back.
+These are the rules that neither SPEC.md nor README.md gives.
+
+### References
+- What "fits" is grammar alone. A pronoun doesn't look ahead for a meaning that would make its line
+  possible, and the dead remain candidates.
+- Mentions count word by word, so a pronoun can take one from earlier on its own page. A resolved
+  pronoun is a mention, even in a line that's flagged or protested.
 - A reference with no meaning puts nobody in its line.
 - `why` says that somebody was passed over only when they were. Somebody more recent who already had
   a part is said to be "already in this line".
-- Mentions count word by word, so a pronoun can take one from earlier on its own page. A resolved
-  pronoun is a mention, even in a line that's flagged or protested. The singers' protests and the
-  remarks on what follows from a line aren't mentions.
-- "The other one" is always a singer, of either sex. The dead remain candidates.
+
+### The stage
 - The dead can only sing. They keep what they hold and whom they love. They can be loved, robbed,
   dosed and forgiven, but not given anything, spurned, stabbed or married.
 - Every prop starts on the grass. Taking one from its holder is theft, and nobody can take what they
@@ -51,15 +50,20 @@ None.
 - An impossible line gets one protest. The first of these that applies is made: the one who acts is
   dead, the prop is the wrong one, it isn't held, the other singer is dead, and then the rest. At a
   wedding, the one who acts objects first, and being married comes before not being in love.
-- No order brings up "I am married already!" or "Stab someone? With...?", and none has to.
 - A remark follows a theft, a death, a dose, a pardon, and a love that's declared again, replaced by
   a declaration or ended by spurning.
 - The note's three acts tell only what happened. Protested and flagged lines are listed after them.
-- If a batch of pages has one that was already handed back, or has one twice, none of it is taken.
+
+### Commands
 - Pages may be typed in either case, with spaces, commas or nothing between them, so a word such as
-  `hi` hands pages back. An empty line shows the help, and the end of the input quits.
-- Only a complete performance grants a request, which then stays granted until the program ends.
-  Nothing is saved.
+  `hi` hands pages back. An empty line or `?` shows the help, and the end of the input quits.
+- If a batch of pages has one that was already handed back, or has one twice, none of it is taken.
+  The refusal names the earliest letter among the repeats.
+- When a page is taken back, the performance is worked out afresh, as if that page had never been
+  handed back.
+- No answer takes over two seconds. Nothing looks ahead until the player aims or asks for a hint.
+
+### Aims, hints and the bookmark
 - An order that grants a request is a way for it, even if the request was granted earlier.
 - The aim lasts through `undo`, `again` and being granted, and so does one that `hint` chose.
   Anything after `aim` but one name or `off` is refused with the seven names, and leaves the aim.
@@ -69,15 +73,9 @@ None.
   outlook, which doesn't count as help. With no aim and every request granted, it just says so.
 - `rewind` names the pages in the order that they were performed. With no aim, or with a way left,
   it changes nothing, and only says why.
-- A performance is helped if `hint` has named a page since the last `again`, or since the start,
-  whether or not the hint was followed. `undo`, `rewind`, `back` and a change of aim don't clear
-  that. Going `back` to a bookmark that was kept in a helped performance makes it helped once more,
-  even after `again`.
-- Every request that a helped performance newly grants is marked `[h]`, and counts as granted. When
-  an unhelped one later grants it, it becomes `[x]` and is announced again. An `[x]` never changes.
-- There is one bookmark, which only the next `bookmark` replaces. `bookmark` names the pages that
-  have been performed, and changes nothing else. Neither it nor `back` takes any more words.
+- A request is announced again when its `[h]` becomes `[x]`. An `[x]` never changes.
+- `bookmark` names the pages that have been performed, and changes nothing else. Neither it nor
+  `back` takes any more words.
 - `back` prints that it's back, any warning of help, the progress line and any outlook, even if I'm
   there already. It prints no page and no program note. With no bookmark, it says only that, even if
   I'm helped, and changes nothing.
-- No answer takes over two seconds. Nothing looks ahead until the player aims or asks for a hint.

@@ -54,14 +54,15 @@ complete order that begins with the pages handed back so far, and would grant th
     Critic: no way since page B. Take back 2 pages.
 
 If you have no aim, `hint` aims at the first request that isn't granted. Once it has named a page,
-the performance is *helped* until you type `again`, and the requests that it newly grants are marked
-`[h]`. They count as granted, and become `[x]` when you grant them without help. If you keep a
-bookmark while helped, going `back` to it makes you helped again.
+the performance is *helped* until you type `again`, whether or not you follow the hint. The requests
+that a helped performance newly grants are marked `[h]`. They count as granted, and become `[x]`
+when you grant them without help. If you keep a bookmark while helped, going `back` to it makes you
+helped again.
 
 ### Keeping your place
 `bookmark` keeps the pages performed so far and your aim, in place of any earlier bookmark. `back`
 returns to them as often as you like, even after `undo`, `rewind` or `again`. Requests that you
-granted in between stay granted. The bookmark isn't saved when the program ends.
+granted in between stay granted. Nothing is saved when the program ends.
 
 `back` doesn't undo a hint. The performance is helped if it was when you typed `bookmark`, or if it
 is when you type `back`. Then `back` warns you, and says how to shed the help. It prints the first
