@@ -63,6 +63,33 @@ test "back clears the aim if the bookmark had none" {
   expect game.say("rewind") == "You aren't aiming at any request, so nothing was taken back."
 }
 
+test "back clears an aim that hint chose, but not its help" {
+  var game = game_after(["f", "bookmark"])
+  expect game.say("hint") == "Aiming at the priest.\nTry page B, which leaves 2982 ways."
+  expect game.say("back") == """
+    Back to the bookmark.
+    Your hint still counts as help. To go on without it, type again and then back.
+    Performed: F. In the orchestra: A B C D E G H I.
+    """
+  expect game.say("rewind") == "You aren't aiming at any request, so nothing was taken back."
+}
+
+test "back returns to a bookmark that has no way, even after a rewind from it" {
+  var game = game_after(["aim critic", "f b e", "bookmark", "again"])
+  returned = """
+    Back to the bookmark.
+    Performed: F B E. In the orchestra: A C D G H I.
+    Critic: no way since page B. Take back 2 pages.
+    """
+  expect game.say("back") == returned
+  expect game.say("rewind") == """
+    Pages B and E blow away again, and everyone forgets them.
+    Performed: F. In the orchestra: A B C D E G H I.
+    Critic: 2 ways.
+    """
+  expect game.say("back") == returned
+}
+
 test "requests that were granted since the bookmark stay granted" {
   var game = game_after(["f", "bookmark", "bihedagc"])
   granted = game.say("requests")

@@ -37,6 +37,17 @@ test "a page that was performed is refused" {
   expect reply(["f", "b f", "b"]) == reply(["f", "b"])
 }
 
+test "a word that's made of pages' letters hands them back" {
+  performed = reply(["hi"])
+  expect performed == reply(["h i"])
+  expect performed.ends_with("\nPerformed: H I. In the orchestra: A B C D E F G.")
+  expect reply(["hi", "ache"]) == "Page H can only be performed once, so nothing was handed back."
+}
+
+test "a refusal names the earliest letter among the repeats, and not the first that was typed" {
+  expect reply(["f b", "f b"]) == "Page B can only be performed once, so nothing was handed back."
+}
+
 test "a page that's taken back leaves no trace" {
   expect reply(["f g", "undo", "b"]) == reply(["f", "b"])
   expect reply(["f g", "again", "b"]) == reply(["b"])
@@ -104,6 +115,10 @@ test "a woman in the line changes nothing for the other man" {
           - "the other man" is Tonio (in B2), the most recently mentioned man, apart
             from Orlando (in D1), whom "other" passes over.
     """)
+}
+
+test "a question mark, an empty line and a lone comma each print the help" {
+  expect reply([each("?", "", ",")]) == reply(["help"])
 }
 
 test "the help gives the rule for the other one" {
@@ -215,6 +230,17 @@ test "why can ask about any page or line that has been read" {
   expect reply(["f", "why b1"]) == "Page B hasn't been read, so its pronouns mean nothing yet."
   expect reply(["f", each("why f0", "why f4", "why f-1")]) == "Page F has lines 1 to 3."
   expect reply(["f", each("why é", "why fé", "why z")]).starts_with("That's neither")
+}
+
+test "a line's label is one word, which a comma or a space can part from why" {
+  expect reply(["f b", "why b 2"])
+    == "That's neither a command nor a page from A to I. Type help for the commands."
+  expect reply(["f b", each("why,b2", "why b2")]) == """
+      B2  He kneels in the wet grass and gives it to her.
+          - "he" is Tonio (in B1), the most recently mentioned man.
+          - "it" is the ring (in F3), the most recently mentioned prop.
+          - "her" is Lucinda (in B1), the most recently mentioned woman.
+    """
 }
 
 test "stage shows who holds, loves and has forgiven what" {

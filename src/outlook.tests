@@ -22,6 +22,20 @@ test "aim alone prints every outlook, and changes nothing" {
   expect game == Game.new()
 }
 
+test "partway through an order, aim alone shows which requests are lost" {
+  var game = Game.new()
+  _ = game.say("f g")
+  expect game.say("aim") == """
+    Priest: 2571 ways.
+    Prompter: 1260 ways.
+    Doctor: no way since page G. Take back 1 page.
+    Conductor: no way since page G. Take back 1 page.
+    Children: no way since page G. Take back 1 page.
+    Critic: no way since page G. Take back 1 page.
+    Mother: no way since page G. Take back 1 page.
+    """
+}
+
 test "a complete order has either granted a request or lost it, whatever was granted before" {
   var game = Game.new()
   for line in ["fhibgceda", "again", "fbihedagc"] { _ = game.say(line) }
