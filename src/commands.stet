@@ -1,10 +1,10 @@
 // Reads what the player types.
-import ./performance { Place }
+import ./performance { Label }
 import ./requests { Request }
 import ./script { Page }
 
 // What the player asks about.
-pub type Passage = last_page | page(Page) | line(Place)
+pub type Passage = last_page | page(Page) | line(Label)
 
 // What follows the word "aim".
 pub type Aim = at(Request) | off | unknown
@@ -33,7 +33,7 @@ pub fn parse(line: Str) -> Command? {
   words = typed.words().list()
   match words[..] {
     ["why"] => :why(:last_page)
-    ["why", label] => :why(try parse_passage(label))
+    ["why", word] => :why(try parse_passage(word))
     ["pages"] => :pages
     ["stage"] => :stage
     ["note"] => :note
@@ -53,10 +53,10 @@ pub fn parse(line: Str) -> Command? {
 }
 
 // Reads a page's letter, or a line's label such as "b2".
-fn parse_passage(label: Str) -> Passage? {
-  page = try Page.from_name(label.first_bytes(1))
-  if label.size == 1 { return :page(page) }
-  :line(Place { page, line_number: try label[1..].to_int() })
+fn parse_passage(word: Str) -> Passage? {
+  page = try Page.from_name(word.first_bytes(1))
+  if word.size == 1 { return :page(page) }
+  :line(Label { page, line_number: try word[1..].to_int() })
 }
 
 fn parse_aim(words: [Str]) -> Aim {

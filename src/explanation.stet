@@ -7,7 +7,7 @@ import ./transcript
 const bullet = "      - "
 
 pub fn explain(beat: Beat) -> List<Text> {
-  spec written = transcript.numbered(beat.place, beat.line.text())
+  spec written = transcript.numbered(beat.label, beat.line.text())
   claim if reasons(beat).is_empty() {
     result == written + prose.bulleted(bullet, ["This line has only names."])
   } else {
@@ -16,7 +16,7 @@ pub fn explain(beat: Beat) -> List<Text> {
 
   found = reasons(beat)
   notes = if found.is_empty() { ["This line has only names."] } else { found }
-  transcript.numbered(beat.place, beat.line.text()) + prose.bulleted(bullet, notes)
+  transcript.numbered(beat.label, beat.line.text()) + prose.bulleted(bullet, notes)
 }
 
 fn reasons(beat: Beat) -> List<Text> {
@@ -36,9 +36,9 @@ fn reason(binding: Binding) -> Text {
   // there was nobody. Then come those who were set aside, and nothing else.
   spec quoted = "\"{binding.reference.words}\""
   spec kind = binding.reference.sought.name
-  claim match (Reading.reference(binding).meaning(), binding.antecedent?.place) {
-    (some(meaning), some(place)) => result
-      == "{quoted} is {meaning.title()} (in {place.label()}), "
+  claim match (Reading.reference(binding).meaning(), binding.antecedent?.label) {
+    (some(meaning), some(label)) => result
+      == "{quoted} is {meaning.title()} (in {label.text()}), "
         + "the most recently mentioned {kind}{apart(binding)}."
     (none, none) =>
       result == "{quoted} has no possible meaning. No {kind} has been mentioned{apart(binding)}."
@@ -61,8 +61,8 @@ fn apart(binding: Binding) -> Text {
   claim match (binding.passed_over, binding.ruled_out.is_empty()) {
     (none, true) => result == ""
     (none, false) => result == ", apart from {prose.series(in_line)}"
-    (some(Mention { candidate, place }), true) =>
-      result == ", apart from {candidate.title()} (in {place.label()}), whom \"other\" passes over"
+    (some(Mention { candidate, label }), true) =>
+      result == ", apart from {candidate.title()} (in {label.text()}), whom \"other\" passes over"
     (some(_), false) => true
   }
 
@@ -74,4 +74,4 @@ fn apart(binding: Binding) -> Text {
   if exceptions.is_empty() { "" } else { ", apart from {prose.series(exceptions)}" }
 }
 
-fn cited(mention: Mention) -> Text { "{mention.candidate.title()} (in {mention.place.label()})" }
+fn cited(mention: Mention) -> Text { "{mention.candidate.title()} (in {mention.label.text()})" }

@@ -381,8 +381,8 @@ spec fn answers_why(rows: [Text], show: Performance, passage: Passage) -> Bool {
       :page(page) => if scene.page == page {
         rows == scene.beats.flat_map(beat => explanation.explain(beat))
       }
-      :line(place) => every beat in scene.beats {
-        if beat.place == place { rows == explanation.explain(beat) }
+      :line(label) => every beat in scene.beats {
+        if beat.label == label { rows == explanation.explain(beat) }
       }
     }
   }
@@ -401,13 +401,13 @@ fn Game.explain(self, passage: Passage) -> List<Text> {
   page = match passage {
     :last_page => @order.pages.last() else return [nothing_performed]
     :page(asked) => asked
-    :line(place) => place.page
+    :line(label) => label.page
   }
 
   scene = show.scenes.first_where(scene => scene.page == page)
     else return ["Page {page.letter} hasn't been read, so its pronouns mean nothing yet."]
-  :line(place) = passage else return scene.beats.flat_map(beat => explanation.explain(beat))
-  beat = scene.beats.first_where(beat => beat.place == place)
+  :line(label) = passage else return scene.beats.flat_map(beat => explanation.explain(beat))
+  beat = scene.beats.first_where(beat => beat.label == label)
     else return ["Page {page.letter} has lines 1 to {scene.beats.size}."]
   explanation.explain(beat)
 }

@@ -176,7 +176,7 @@ fn spelled(command: Command) -> Text {
     :hand_back(pages) => letters(pages)
     :why(:last_page) => "why"
     :why(:page(page)) => "why {page.name}"
-    :why(:line(place)) => "why {place.page.name}{place.line_number}"
+    :why(:line(label)) => "why {label.page.name}{label.line_number}"
     :pages => "pages"
     :stage => "stage"
     :note => "note"

@@ -8,11 +8,12 @@ import ./running_order { RunningOrder }
 import ./script { Page }
 import ./stage { Deed, Outcome, Stage, is_bare, is_outcome_of }
 
-pub data Place { page: Page, line_number: Int }
+// Which line of the script is meant, as in B2.
+pub data Label { page: Page, line_number: Int }
 
-pub fn Place.label(self) -> Text { "{@page.letter}{@line_number}" }
+pub fn Label.text(self) -> Text { "{@page.letter}{@line_number}" }
 
-pub data Mention { candidate: Candidate, place: Place }
+pub data Mention { candidate: Candidate, label: Label }
 
 // What a reference meant, and why.
 pub data Binding {
@@ -33,7 +34,7 @@ pub fn Reading.meaning(self) -> Candidate? {
 
 // A line as it was performed.
 pub data Beat {
-  place: Place,
+  label: Label,
   line: Line,
   readings: List<Reading>,  // There's one for each of the line's phrases.
   outcome: Outcome?,        // This is none if the line was flagged, so that nobody could act on it.
@@ -83,7 +84,7 @@ pub fn perform(order: RunningOrder) -> Performance {
       invariant is_all_read_right(beats_of(scenes) + beats)
       invariant leads_to(beats_of(scenes) + beats, stage)
 
-      beats.push(perform_line(line, Place { page, line_number: at + 1 }, edit mentions, edit stage))
+      beats.push(perform_line(line, Label { page, line_number: at + 1 }, edit mentions, edit stage))
     }
 
     scenes.push(Scene { page, beats })
@@ -116,17 +117,17 @@ pub fn Performance.by_recency(self) -> List<Candidate> {
   candidates
 }
 
-fn perform_line(line: Line, place: Place, edit mentions: List<Mention>, edit stage: Stage) -> Beat {
-  claim result.line == line and result.place == place
-  claim mentions == old mentions + said(result.readings, place)
-  claim is_read_right(line, place, result.readings, old mentions)
+fn perform_line(line: Line, label: Label, edit mentions: List<Mention>, edit stage: Stage) -> Beat {
+  claim result.line == line and result.label == label
+  claim mentions == old mentions + said(result.readings, label)
+  claim is_read_right(line, label, result.readings, old mentions)
   claim is_acted_right(result, old stage, stage)
   claim result.is_flagged() == result.readings.any(reading => reading.meaning() is none)
   claim if result.is_flagged() or result.is_protested() { identical(stage, old stage) }
 
-  readings = read_aloud(line, place, edit mentions)
+  readings = read_aloud(line, label, edit mentions)
   outcome = act_out(line, readings, edit stage)
-  Beat { place, line, readings, outcome }
+  Beat { label, line, readings, outcome }
 }
 
 // Returns none if the line is flagged.
@@ -136,9 +137,9 @@ fn act_out(line: Line, readings: [Reading], edit stage: Stage) -> Outcome? {
 }
 
 // Whatever the narrator says is a mention, by name or not, even if the line comes to nothing.
-fn read_aloud(line: Line, place: Place, edit mentions: List<Mention>) -> List<Reading> {
-  claim mentions == old mentions + said(result, place)
-  claim is_read_right(line, place, result, old mentions)
+fn read_aloud(line: Line, label: Label, edit mentions: List<Mention>) -> List<Reading> {
+  claim mentions == old mentions + said(result, label)
+  claim is_read_right(line, label, result, old mentions)
   claim every at, reading in result {
     not is_wrongly_flagged(reading, line, result[..at], old mentions)
   }
@@ -149,7 +150,7 @@ fn read_aloud(line: Line, place: Place, edit mentions: List<Mention>) -> List<Re
   var in_line = line.named(), readings = List<Reading>()
   for done, part in line.parts {
     invariant readings.size == done
-    invariant mentions == old mentions + said(readings, place)
+    invariant mentions == old mentions + said(readings, label)
     invariant in_line == cast_of(line, readings)
     invariant has_no_doubling(readings)
     invariant every reading in readings {
@@ -162,7 +163,7 @@ fn read_aloud(line: Line, place: Place, edit mentions: List<Mention>) -> List<Re
       is_reading_of(
         line.parts[at].phrase,
         reading,
-        old mentions + said(readings[..at], place),
+        old mentions + said(readings[..at], label),
         cast_of(line, readings[..at]),
       )
     }
@@ -170,7 +171,7 @@ fn read_aloud(line: Line, place: Place, edit mentions: List<Mention>) -> List<Re
     reading = read_phrase(part.phrase, mentions, in_line)
     if reading.meaning() is some(candidate) {
       in_line.push_unique(candidate)
-      mentions.push(Mention { candidate, place })
+      mentions.push(Mention { candidate, label })
     }
 
     readings.push(reading)

@@ -25,13 +25,13 @@ test "a reference with no meaning is flagged, and the rest of its line still cou
   show = performed("g")
   expect meanings("g") == ["Marietta, the elixir", "Marietta, ?"]
   expect show.beats().map(beat => beat.is_flagged()) == [false, true]
-  expect show.mentions.last()?.place.label() == "G2"
+  expect show.mentions.last()?.label.text() == "G2"
   expect show.stage.beloved.size == 0
 }
 
 test "a protested line changes nothing, and the performance goes on" {
   show = performed("fgbe")
-  expect show.beats().filter(beat => beat.is_protested()).map(beat => beat.place.label()) == ["B2"]
+  expect show.beats().filter(beat => beat.is_protested()).map(beat => beat.label.text()) == ["B2"]
   expect show.stage.holds(:marietta, :elixir)
   expect show.stage.spouses.get(:tonio) == :marietta
 }
@@ -82,13 +82,13 @@ test "in any line, each reference has the model's meaning and the model's reason
   var mentions = List<Mention>(), model = Model {}
   for at, (first, rest) in script {
     line = line_of([first] + rest)
-    place = Place { page: :a, line_number: at + 1 }
-    readings = read_aloud(line, place, edit mentions)
-    model.read(place.label(), "sings", wording_of(line))
+    label = Label { page: :a, line_number: at + 1 }
+    readings = read_aloud(line, label, edit mentions)
+    model.read(label.text(), "sings", wording_of(line))
 
     expected = model.lines[at]
     expect readings.map(r => "{r.meaning()?.title() else "???"} ").join("") == expected.with_names
-    beat = Beat { place, line, readings, outcome: none }
+    beat = Beat { label, line, readings, outcome: none }
     expect text_of(explanation.explain(beat)) == why_text(expected)
   }
 }
@@ -119,12 +119,12 @@ test "a made-up opera has the model's transcript, stage, note and requests" (
     var beats = List<Beat>()
     for _ in 0..20 {
       line = made_up_line(edit rng)
-      place = Place { page, line_number: beats.size + 1 }
+      label = Label { page, line_number: beats.size + 1 }
       var next = copy model
-      next.read(place.label(), line.verb.name, wording_of(line))
+      next.read(label.text(), line.verb.name, wording_of(line))
       if is_rehearsed and next.lines.last()?.verdict != :done { continue }
       model = next
-      beats.push(perform_line(line, place, edit show.mentions, edit show.stage))
+      beats.push(perform_line(line, label, edit show.mentions, edit show.stage))
     }
 
     scene = Scene { page, beats }

@@ -14,13 +14,13 @@ pub spec fn incidents_in(beats: [Beat]) -> Incidents {
 // These are the first lines of the page, in order and rightly numbered.
 spec fn starts_page(beats: [Beat], page: Page) -> Bool {
   beats.size <= page.lines().size and every at, beat in beats {
-    beat.line == page.lines()[at] and beat.place.page == page and beat.place.line_number == at + 1
+    beat.line == page.lines()[at] and beat.label.page == page and beat.label.line_number == at + 1
   }
 }
 
 spec fn is_all_read_right(beats: [Beat]) -> Bool {
   every at, beat in beats {
-    is_read_right(beat.line, beat.place, beat.readings, said_in(beats[..at]))
+    is_read_right(beat.line, beat.label, beat.readings, said_in(beats[..at]))
   }
 }
 
@@ -46,12 +46,12 @@ spec fn is_acted_right(beat: Beat, before: Stage, after: Stage) -> Bool {
 }
 
 spec fn said_in(beats: [Beat]) -> [Mention] {
-  beats.flat_map(beat => said(beat.readings, beat.place))
+  beats.flat_map(beat => said(beat.readings, beat.label))
 }
 
 // What the narrator has mentioned by reading these phrases, in order.
-spec fn said(readings: [Reading], place: Place) -> [Mention] {
-  readings.filter_map(reading => reading.meaning()).map(candidate => Mention { candidate, place })
+spec fn said(readings: [Reading], label: Label) -> [Mention] {
+  readings.filter_map(reading => reading.meaning()).map(candidate => Mention { candidate, label })
 }
 
 // Those who have a part in the line so far. They're named anywhere in it, or were meant earlier.
@@ -61,13 +61,13 @@ spec fn cast_of(line: Line, earlier: [Reading]) -> [Candidate] {
 }
 
 // Each phrase is read in the light of what was heard before the line, and of the line so far.
-spec fn is_read_right(line: Line, place: Place, readings: [Reading], heard: [Mention]) -> Bool {
+spec fn is_read_right(line: Line, label: Label, readings: [Reading], heard: [Mention]) -> Bool {
   opaque
   readings.size == line.parts.size and every at, reading in readings {
     is_reading_of(
       line.parts[at].phrase,
       reading,
-      heard + said(readings[..at], place),
+      heard + said(readings[..at], label),
       cast_of(line, readings[..at]),
     )
   }

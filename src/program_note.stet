@@ -94,7 +94,7 @@ fn retold(beat: Beat) -> List<Text> {
 fn apologies(beats: [Beat]) -> List<Text> {
   // Each protested line is quoted with its protest, in order, and then the flagged ones are listed.
   spec protested = beats.filter(beat => beat.outcome is some(:protested(_)))
-  spec labels = beats.filter(beat => beat.outcome is none).map(beat => beat.place.label())
+  spec labels = beats.filter(beat => beat.outcome is none).map(beat => beat.label.text())
   claim result.size == protested.size + min(labels.size, 1)
   claim every at, beat in protested {
     beat.outcome is some(:protested(protest))
@@ -109,7 +109,7 @@ fn apologies(beats: [Beat]) -> List<Text> {
     "\"{with_names(beat)}\" {wording.protest(protest)}"
   })
 
-  flagged = beats.filter(beat => beat.is_flagged()).map(beat => beat.place.label())
+  flagged = beats.filter(beat => beat.is_flagged()).map(beat => beat.label.text())
   if not flagged.is_empty() {
     cuts.push("{prose.series(flagged)}, where the narrator made no sense.")
   }

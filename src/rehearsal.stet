@@ -46,7 +46,7 @@ pub fn Rehearsal.after(take self, page: Page) -> Rehearsal {
   for at, line in page.lines() {
     invariant if incidents.has_revival { (old @incidents).has_revival or page.has_verb(:doses) }
 
-    readings = read_aloud(line, Place { page, line_number: at + 1 }, edit mentions)
+    readings = read_aloud(line, Label { page, line_number: at + 1 }, edit mentions)
     match act_out(line, readings, edit stage) {
       none => incidents.has_flag = true
       some(:protested(_)) => incidents.has_protest = true

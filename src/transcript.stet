@@ -1,5 +1,5 @@
 // Shows the pages, both as they're written and as they were performed.
-import ./performance { Beat, Place, Reading, Scene }
+import ./performance { Beat, Label, Reading, Scene }
 import ./prose
 import ./script { Page }
 import ./wording
@@ -9,7 +9,7 @@ const margin = "        "
 pub fn written(page: Page) -> List<Text> {
   var rows: List<Text> = [heading(page)]
   for at, line in page.lines() {
-    rows += numbered(Place { page, line_number: at + 1 }, line.text())
+    rows += numbered(Label { page, line_number: at + 1 }, line.text())
   }
 
   rows
@@ -17,14 +17,14 @@ pub fn written(page: Page) -> List<Text> {
 
 pub fn performed(scene: Scene) -> List<Text> {
   [heading(scene.page)] + scene.beats.flat_map(beat => {
-    numbered(beat.place, beat.line.fill(beat.readings.map(r => annotated(r)))) + reaction(beat)
+    numbered(beat.label, beat.line.fill(beat.readings.map(r => annotated(r)))) + reaction(beat)
   })
 }
 
 fn heading(page: Page) -> Text { "Page {page.letter}: {page.title}" }
 
-pub fn numbered(place: Place, text: Str) -> List<Text> {
-  prose.paragraph("  {place.label()}  ", text)
+pub fn numbered(label: Label, text: Str) -> List<Text> {
+  prose.paragraph("  {label.text()}  ", text)
 }
 
 fn annotated(reading: Reading) -> Text {
