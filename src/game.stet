@@ -51,15 +51,17 @@ table Mark.improves_on(self, earlier: Mark?) -> Bool {
   _         | _             => false
 }
 
-// The game as it stood at the last `bookmark`, apart from what had been granted.
-type Bookmark { order: RunningOrder, aim: Request?, is_helped: Bool }
-
-pub type Game {
+// Where the player has got to. A bookmark keeps all of it.
+type Place {
   order: RunningOrder = RunningOrder.new(),
-  granted: Map<Request, Mark> = Map(),  // by any performance since the program started
   aim: Request? = none,
   is_helped: Bool = false,  // by a hint since the last `again`, or one that `back` brought with it
-  bookmark: Bookmark? = none,
+}
+
+pub type Game {
+  place: Place = Place {},
+  bookmark: Place? = none,
+  granted: Map<Request, Mark> = Map(),  // by any performance since the program started
   pub readonly is_over: Bool = false,
 }
 
@@ -83,38 +85,39 @@ pub fn Game.welcome(self) -> List<Text> {
 
 // Returns the lines to print.
 pub fn Game.respond(edit self, line: Str) -> List<Text> {
-  claim match (commands.parse(line), old @aim, old @bookmark) {
-    (some(:rewind), some(request), _) => is_last_chance(request, @order.pages, old @order.pages)
-    (some(:back), _, some(bookmark)) => @order.pages == bookmark.order.pages
-    else => @order.pages == pages_after(old @order.pages, commands.parse(line))
+  claim match (commands.parse(line), old @place.aim, old @bookmark) {
+    (some(:rewind), some(request), _) =>
+      is_last_chance(request, @place.order.pages, old @place.order.pages)
+    (some(:back), _, some(bookmark)) => @place.order.pages == bookmark.order.pages
+    else => @place.order.pages == pages_after(old @place.order.pages, commands.parse(line))
   }
 
   claim @is_over == (old @is_over or commands.parse(line) is some(:quit))
 
   claim if commands.parse(line) is some(:why(passage)) {
-    answers_why(result, perform(@order), passage)
+    answers_why(result, perform(@place.order), passage)
   }
 
-  claim if commands.parse(line) is some(:note) and @order.is_complete() {
-    result == program_note.write(perform(@order))
+  claim if commands.parse(line) is some(:note) and @place.order.is_complete() {
+    result == program_note.write(perform(@place.order))
   }
 
   // Only handing back the last page grants a request, and nothing takes one away.
   claim match commands.parse(line) {
     some(:hand_back(batch))
-      if @order.pages == (old @order).pages + batch and @order.is_complete() =>
-        adds_grants(old @granted, perform(@order), old @is_helped, @granted)
+      if @place.order.pages == (old @place.order).pages + batch and @place.order.is_complete() =>
+        adds_grants(old @granted, perform(@place.order), old @place.is_helped, @granted)
     else => identical(@granted, old @granted)
   }
 
   claim match (commands.parse(line), old @bookmark) {
-    (some(:back), some(bookmark)) => @aim == bookmark.aim
-    else => @aim == aim_after(old @aim, old @granted, commands.parse(line))
+    (some(:back), some(bookmark)) => @place.aim == bookmark.aim
+    else => @place.aim == aim_after(old @place.aim, old @granted, commands.parse(line))
   }
 
   // Only `bookmark` changes the bookmark.
   claim @bookmark == match commands.parse(line) {
-    some(:bookmark) => some(Bookmark { order: @order, aim: @aim, is_helped: @is_helped })
+    some(:bookmark) => some(@place)
     else => old @bookmark
   }
 
@@ -122,9 +125,9 @@ pub fn Game.respond(edit self, line: Str) -> List<Text> {
   // `again`.
   claim match commands.parse(line) {
     some(:hint) => gives_hint(old self, result, self)
-    some(:again) => not @is_helped
-    some(:back) if old @bookmark is some(bookmark) and bookmark.is_helped => @is_helped
-    else => @is_helped == old @is_helped
+    some(:again) => not @place.is_helped
+    some(:back) if old @bookmark is some(bookmark) and bookmark.is_helped => @place.is_helped
+    else => @place.is_helped == old @place.is_helped
   }
 
   command = commands.parse(line)
@@ -135,20 +138,20 @@ pub fn Game.respond(edit self, line: Str) -> List<Text> {
     :why(passage) => @explain(passage)
     :pages => @loose_pages()
     :stage => @describe_stage()
-    :note if @order.is_complete() => program_note.write(perform(@order))
+    :note if @place.order.is_complete() => program_note.write(perform(@place.order))
     :note => ["The printer is waiting for the rest of the plot.", @progress()]
     :requests => Request.all.flat_map(request => @checkbox(request))
-    :outlooks => Request.all.map(request => outlook.describe(request, @order))
+    :outlooks => Request.all.map(request => outlook.describe(request, @place.order))
     :aim(aim) => [@take_aim(aim)]
     :hint => @hint()
     :rewind => @rewind()
     :undo => {
-      page = @order.take_back() else return [nothing_performed]
+      page = @place.order.take_back() else return [nothing_performed]
       [blown_away([page])] + @position()
     }
     :again => {
-      @order = RunningOrder.new()
-      @is_helped = false
+      @place.order = RunningOrder.new()
+      @place.is_helped = false
       ["Another gust! The singers go back to their places."] + @position()
     }
     :bookmark => [@keep_place()]
@@ -181,10 +184,10 @@ pub fn keeps_my_place(take game: Game, bookmark: Str, between: [Text], back: Str
 
   away = copy played
   _ = played.respond(back)
-  played.order.pages == game.order.pages
-    and played.aim == game.aim
+  played.place.order.pages == game.place.order.pages
+    and played.place.aim == game.place.aim
     and played.granted == away.granted
-    and (played.is_helped or not (game.is_helped or away.is_helped))
+    and (played.place.is_helped or not (game.place.is_helped or away.place.is_helped))
 }
 
 // Nothing calls this. It proves that `back` warns of help just when the player is helped, and that
@@ -196,7 +199,7 @@ pub fn warns_me_of_help(take game: Game, back: Str, again: Str) -> Bool {
 
   var played = copy game
   rows = played.respond(back)
-  was_helped = played.is_helped
+  was_helped = played.place.is_helped
   if rows.has("A hint helped you to this bookmark. Type again to start afresh without help.") {
     _ = played.respond(again)
   } else if rows.has(
@@ -208,7 +211,7 @@ pub fn warns_me_of_help(take game: Game, back: Str, again: Str) -> Bool {
     return not was_helped
   }
 
-  was_helped and not played.is_helped
+  was_helped and not played.place.is_helped
 }
 
 spec fn pages_after(pages: [Page], command: Command?) -> [Page] {
@@ -232,11 +235,11 @@ spec fn aim_after(aim: Request?, granted: Map<Request, Mark>, command: Command?)
 
 // The reply ends by naming a page whenever the aim has a hint, and only then is it help.
 spec fn gives_hint(before: Game, rows: [Text], after: Game) -> Bool {
-  request = after.aim else return after.is_helped == before.is_helped
-  match outlook.hint(request, after.order) {
-    some(hint) => rows.last() == hint.advice() and after.is_helped
-    none =>
-      rows.last() == outlook.describe(request, after.order) and after.is_helped == before.is_helped
+  request = after.place.aim else return after.place.is_helped == before.place.is_helped
+  match outlook.hint(request, after.place.order) {
+    some(hint) => rows.last() == hint.advice() and after.place.is_helped
+    none => rows.last() == outlook.describe(request, after.place.order)
+      and after.place.is_helped == before.place.is_helped
   }
 }
 
@@ -255,21 +258,21 @@ spec fn adds_grants(
 }
 
 fn Game.hand_back(edit self, pages: [Page]) -> List<Text> {
-  already_read = @order.pages.size
-  @order.hand_back(pages) catch repeated {
+  already_read = @place.order.pages.size
+  @place.order.hand_back(pages) catch repeated {
     return ["Page {repeated.page.letter} can only be performed once, so nothing was handed back."]
   }
 
-  show = perform(@order)
+  show = perform(@place.order)
   var parts = show.scenes[already_read..].map(scene => transcript.performed(scene))
-  if @order.is_complete() { parts += [program_note.write(show), @grant_requests(show)] }
+  if @place.order.is_complete() { parts += [program_note.write(show), @grant_requests(show)] }
   prose.blocks(parts + [@position()])
 }
 
 fn Game.grant_requests(edit self, show: Performance) -> List<Text> {
-  claim adds_grants(old @granted, show, @is_helped, @granted)
+  claim adds_grants(old @granted, show, @place.is_helped, @granted)
 
-  mark: Mark = if @is_helped { :helped } else { :unhelped }
+  mark: Mark = if @place.is_helped { :helped } else { :unhelped }
   fresh = Request.all.filter(request => {
     mark.improves_on(@granted.get(request)) and request.is_granted_by(show)
   })
@@ -299,11 +302,11 @@ fn Game.checkbox(self, request: Request) -> List<Text> {
 fn Game.take_aim(edit self, aim: Aim) -> Text {
   match aim {
     :at(request) => {
-      @aim = request
-      outlook.describe(request, @order)
+      @place.aim = request
+      outlook.describe(request, @place.order)
     }
     :off => {
-      @aim = none
+      @place.aim = none
       "You aren't aiming at any request now."
     }
     :unknown => "You can aim at {prose.series(Request.all.map(request => "{request.name}"), "or")}."
@@ -311,35 +314,37 @@ fn Game.take_aim(edit self, aim: Aim) -> Text {
 }
 
 fn Game.hint(edit self) -> List<Text> {
-  claim @aim == aim_after(old @aim, @granted, :hint)
+  claim @place.aim == aim_after(old @place.aim, @granted, :hint)
   claim gives_hint(old self, result, self)
 
-  request = @aim
+  request = @place.aim
     else Request.all.first_where(request => not @granted.has(request))
     else return ["All the requests have been granted."]
-  chosen: List<Text> = if @aim is none { ["Aiming at the {request.name}."] } else { [] }
-  @aim = request
+  chosen: List<Text> = if @place.aim is none { ["Aiming at the {request.name}."] } else { [] }
+  @place.aim = request
 
-  hint = outlook.hint(request, @order) else return chosen + [outlook.describe(request, @order)]
-  @is_helped = true
+  hint = outlook.hint(request, @place.order)
+    else return chosen + [outlook.describe(request, @place.order)]
+  @place.is_helped = true
   chosen + [hint.advice()]
 }
 
 fn Game.rewind(edit self) -> List<Text> {
-  claim match @aim {
-    some(request) => is_last_chance(request, @order.pages, old @order.pages)
-    none => @order.pages == old @order.pages
+  claim match @place.aim {
+    some(request) => is_last_chance(request, @place.order.pages, old @place.order.pages)
+    none => @place.order.pages == old @place.order.pages
   }
 
-  request = @aim else return ["You aren't aiming at any request, so nothing was taken back."]
-  match outlook.of(request, @order) {
+  request = @place.aim else return ["You aren't aiming at any request, so nothing was taken back."]
+  match outlook.of(request, @place.order) {
     :ways(_) => ["There is still a way to please the {request.name}, so nothing was taken back."]
     :granted => ["This order already pleases the {request.name}, so nothing was taken back."]
     :lost(pages) => {
       for taken in 0..pages.size {
-        invariant @order.pages == (old @order.pages)[..(old @order.pages).size - taken]
+        invariant @place.order.pages
+          == (old @place.order.pages)[..(old @place.order.pages).size - taken]
 
-        _ = @order.take_back()
+        _ = @place.order.take_back()
       }
 
       [blown_away(pages)] + @position()
@@ -348,21 +353,20 @@ fn Game.rewind(edit self) -> List<Text> {
 }
 
 fn Game.keep_place(edit self) -> Text {
-  @bookmark = Bookmark { order: @order, aim: @aim, is_helped: @is_helped }
-  if @order.pages.is_empty() { return "Bookmarked: the start." }
-  "Bookmarked: {letters(@order.pages)}."
+  @bookmark = @place
+  if @place.order.pages.is_empty() { return "Bookmarked: the start." }
+  "Bookmarked: {letters(@place.order.pages)}."
 }
 
 fn Game.go_back(edit self) -> List<Text> {
   bookmark = @bookmark else return ["There is no bookmark."]
-  @order = bookmark.order
-  @aim = bookmark.aim
 
-  // Help from either side of the bookmark counts, or hints could lead to an [x].
-  @is_helped = @is_helped or bookmark.is_helped
+  // Help is merged, and not restored. If `back` could forget a hint, it would lead to an [x].
+  @place = Place { ..bookmark, is_helped: bookmark.is_helped or @place.is_helped }
+
   warning: List<Text> = if bookmark.is_helped {
     ["A hint helped you to this bookmark. Type again to start afresh without help."]
-  } else if @is_helped {
+  } else if @place.is_helped {
     ["Your hint still counts as help. To go on without it, type again and then back."]
   } else {
     []
@@ -389,17 +393,17 @@ spec fn answers_why(rows: [Text], show: Performance, passage: Passage) -> Bool {
 }
 
 fn Game.explain(self, passage: Passage) -> List<Text> {
-  claim answers_why(result, perform(@order), passage)
+  claim answers_why(result, perform(@place.order), passage)
 
-  show = perform(@order)
-  prove show.scenes.size == @order.pages.size
-  prove every at, scene in show.scenes { scene.page == @order.pages[at] }
-  prove every i in 0..@order.pages.size {
-    every j in 0..i { @order.pages[i] != @order.pages[j] }
+  show = perform(@place.order)
+  prove show.scenes.size == @place.order.pages.size
+  prove every at, scene in show.scenes { scene.page == @place.order.pages[at] }
+  prove every i in 0..@place.order.pages.size {
+    every j in 0..i { @place.order.pages[i] != @place.order.pages[j] }
   }
 
   page = match passage {
-    :last_page => @order.pages.last() else return [nothing_performed]
+    :last_page => @place.order.pages.last() else return [nothing_performed]
     :page(asked) => asked
     :line(label) => label.page
   }
@@ -413,35 +417,39 @@ fn Game.explain(self, passage: Passage) -> List<Text> {
 }
 
 fn Game.describe_stage(self) -> List<Text> {
-  show = perform(@order)
+  show = perform(@place.order)
   names = show.by_recency().map(candidate => "{candidate.title()}")
   recency = if names.is_empty() { "nothing yet" } else { names.join(", ") }
   affairs.describe(show.stage) + prose.paragraph("", "Mentioned, latest first: {recency}.")
 }
 
 fn Game.loose_pages(self) -> List<Text> {
-  if @order.is_complete() { return [@progress()] }
-  @order.loose().flat_map(page => transcript.written(page))
+  if @place.order.is_complete() { return [@progress()] }
+  @place.order.loose().flat_map(page => transcript.written(page))
 }
 
 // Ends the reply to each change of the order.
 fn Game.position(self) -> List<Text> {
-  request = @aim else return [@progress()]
-  [@progress(), outlook.describe(request, @order)]
+  request = @place.aim else return [@progress()]
+  [@progress(), outlook.describe(request, @place.order)]
 }
 
 fn Game.progress(self) -> Text {
-  if @order.is_complete() {
+  if @place.order.is_complete() {
     return "Every page has been performed. Type again for a new order."
   }
 
-  loose = "In the orchestra: {letters(@order.loose())}."
-  if @order.pages.is_empty() { loose } else { "Performed: {letters(@order.pages)}. {loose}" }
+  loose = "In the orchestra: {letters(@place.order.loose())}."
+  if @place.order.pages.is_empty() {
+    loose
+  } else {
+    "Performed: {letters(@place.order.pages)}. {loose}"
+  }
 }
 
 fn Game.farewell(self) -> Text {
-  if @order.is_complete() { return "The audience folds up its chairs." }
-  "Rain stops the opera, with {@order.loose().size.with_noun("page", "pages")} unread."
+  if @place.order.is_complete() { return "The audience folds up its chairs." }
+  "Rain stops the opera, with {@place.order.loose().size.with_noun("page", "pages")} unread."
 }
 
 fn blown_away(pages: [Page]) -> Text {

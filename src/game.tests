@@ -154,16 +154,16 @@ test "the help's paragraph on hints names every command that changes whether I'm
 ) {
   line = spelled(command)
   order = order_of("fhibgce")  // It has a way for the critic, and few orders are left to count.
-  bookmarks: List<Bookmark?> = [
+  bookmarks: List<Place?> = [
     none,
-    Bookmark { order, aim: :critic, is_helped: false },
-    Bookmark { order, aim: :critic, is_helped: true },
+    Place { order, aim: :critic, is_helped: false },
+    Place { order, aim: :critic, is_helped: true },
   ]
   for is_helped in [false, true] {
     for bookmark in bookmarks {
-      var game = Game { order, aim: :critic, is_helped, bookmark }
+      var game = Game { place: Place { order, aim: :critic, is_helped }, bookmark }
       _ = game.respond(line)
-      if game.is_helped != is_helped {
+      if game.place.is_helped != is_helped {
         words = paragraph_on_hints(help).words().map(word => "{word.trim_chars(punctuation)}")
         expect words.has("{line.cut(' ').0}")
       }
@@ -303,7 +303,7 @@ fn expect_agreement(pages: [Page]) {
   expect "PROGRAM NOTE{note}".starts_with(note_text(model, pages))
   expect text_of(game.respond("requests"))
     == model.requests().map(((wish, is_granted)) => checkbox_text(wish, is_granted)).join("")
-  expect facts_of(perform(game.order).stage) == model.facts.sorted()
+  expect facts_of(perform(game.place.order).stage) == model.facts.sorted()
 
   expect_in_order(plot, model.lines.filter(line => line.verdict == :done).map(l => l.with_names))
   for line in model.lines {
