@@ -1,4 +1,7 @@
 // Answers each of the player's commands.
+part game/help
+part game/questions, game/questions_rules
+
 import ./affairs
 import ./cast { Prop, Singer }
 import ./commands { Aim, Command, Passage }
@@ -11,31 +14,6 @@ import ./requests { Request }
 import ./running_order { RunningOrder }
 import ./script { Page }
 import ./transcript
-
-const help = """
-    f, or f b h   hand pages back to the narrator, who reads them at once
-    pages         look at the pages that are still in the orchestra
-    why           ask what the last page's pronouns meant (or why b, or why b2)
-    stage         see who holds, loves and has forgiven what
-    note          read the program note, once every page has been performed
-    requests      see which endings the audience is hoping for
-    aim           count the ways that are left to grant each request
-    aim critic    aim at a request, and follow its ways as you play (or aim off)
-    hint          ask which page leaves your aim the most ways
-    rewind        take back just enough pages to have a way to your aim again
-    undo, again   take back the last page, or all of them
-    bookmark      keep your place, and type back to return to it
-    help, quit
-
-  Once hint has named a page, and until you type again, the requests that you
-  grant are marked [h], for helped. Grant one without help, and its h turns to x.
-  If you keep a bookmark while helped, going back to it makes you helped again.
-
-  A pronoun takes the most recently mentioned man, woman or prop that isn't
-  already in its line. "The other one" takes the latest singer who isn't in its
-  line. If the line has no singer yet, it passes over the latest singer, and takes
-  the one before. "The other man" does the same, counting men alone.
-  """
 
 const nothing_performed = "No page has been handed back yet."
 
@@ -66,22 +44,6 @@ pub type Game {
 }
 
 pub fn Game.new() -> Game { Game {} }
-
-pub fn Game.welcome(self) -> List<Text> {
-  cast = Singer.all.map(singer => "{singer.title} ({singer.billing})")
-  props = Prop.all.map(prop => "{prop.title}")
-  prose.blocks([
-    ["PAGES IN THE WIND"],
-    prose.paragraph(
-      "",
-      "A gust has scattered the narrator's script across the orchestra. Hand the pages back in any "
-        + "order, and the singers will do whatever they hear. They are {prose.series(cast)}. "
-        + "On the grass lie {prose.series(props)}.",
-    ),
-    @loose_pages(),
-    help_rows(),
-  ])
-}
 
 // Returns the lines to print.
 pub fn Game.respond(edit self, line: Str) -> List<Text> {
@@ -138,8 +100,7 @@ pub fn Game.respond(edit self, line: Str) -> List<Text> {
     :why(passage) => @explain(passage)
     :pages => @loose_pages()
     :stage => @describe_stage()
-    :note if @place.order.is_complete() => program_note.write(perform(@place.order))
-    :note => ["The printer is waiting for the rest of the plot.", @progress()]
+    :note => @print_note()
     :requests => Request.all.flat_map(request => @checkbox(request))
     :outlooks => Request.all.map(request => outlook.describe(request, @place.order))
     :aim(aim) => [@take_aim(aim)]
@@ -157,10 +118,7 @@ pub fn Game.respond(edit self, line: Str) -> List<Text> {
     :bookmark => [@keep_place()]
     :back => @go_back()
     :help => help_rows()
-    :quit => {
-      @is_over = true
-      [@farewell()]
-    }
+    :quit => @quit()
   }
 }
 
@@ -375,59 +333,6 @@ fn Game.go_back(edit self) -> List<Text> {
   ["Back to the bookmark."] + warning + @position()
 }
 
-// If the page or line has been performed, the answer is the explanation of just that.
-spec fn answers_why(rows: [Text], show: Performance, passage: Passage) -> Bool {
-  every at, scene in show.scenes {
-    match passage {
-      :last_page => if at == show.scenes.size - 1 {
-        rows == scene.beats.flat_map(beat => explanation.explain(beat))
-      }
-      :page(page) => if scene.page == page {
-        rows == scene.beats.flat_map(beat => explanation.explain(beat))
-      }
-      :line(label) => every beat in scene.beats {
-        if beat.label == label { rows == explanation.explain(beat) }
-      }
-    }
-  }
-}
-
-fn Game.explain(self, passage: Passage) -> List<Text> {
-  claim answers_why(result, perform(@place.order), passage)
-
-  show = perform(@place.order)
-  prove show.scenes.size == @place.order.pages.size
-  prove every at, scene in show.scenes { scene.page == @place.order.pages[at] }
-  prove every i in 0..@place.order.pages.size {
-    every j in 0..i { @place.order.pages[i] != @place.order.pages[j] }
-  }
-
-  page = match passage {
-    :last_page => @place.order.pages.last() else return [nothing_performed]
-    :page(asked) => asked
-    :line(label) => label.page
-  }
-
-  scene = show.scenes.first_where(scene => scene.page == page)
-    else return ["Page {page.letter} hasn't been read, so its pronouns mean nothing yet."]
-  :line(label) = passage else return scene.beats.flat_map(beat => explanation.explain(beat))
-  beat = scene.beats.first_where(beat => beat.label == label)
-    else return ["Page {page.letter} has lines 1 to {scene.beats.size}."]
-  explanation.explain(beat)
-}
-
-fn Game.describe_stage(self) -> List<Text> {
-  show = perform(@place.order)
-  names = show.by_recency().map(candidate => "{candidate.title()}")
-  recency = if names.is_empty() { "nothing yet" } else { names.join(", ") }
-  affairs.describe(show.stage) + prose.paragraph("", "Mentioned, latest first: {recency}.")
-}
-
-fn Game.loose_pages(self) -> List<Text> {
-  if @place.order.is_complete() { return [@progress()] }
-  @place.order.loose().flat_map(page => transcript.written(page))
-}
-
 // Ends the reply to each change of the order.
 fn Game.position(self) -> List<Text> {
   request = @place.aim else return [@progress()]
@@ -447,11 +352,6 @@ fn Game.progress(self) -> Text {
   }
 }
 
-fn Game.farewell(self) -> Text {
-  if @place.order.is_complete() { return "The audience folds up its chairs." }
-  "Rain stops the opera, with {@place.order.loose().size.with_noun("page", "pages")} unread."
-}
-
 fn blown_away(pages: [Page]) -> Text {
   names = prose.series(pages.map(page => "{page.letter}"))
   if pages.size == 1 {
@@ -462,5 +362,3 @@ fn blown_away(pages: [Page]) -> Text {
 }
 
 fn letters(pages: [Page]) -> Text { pages.map(page => page.letter).join(" ") }
-
-fn help_rows() -> List<Text> { help.lines().map(row => "{row}") }
