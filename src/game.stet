@@ -1,5 +1,7 @@
 // Answers each of the player's commands.
 part game/help
+part game/marks, game/marks_rules
+part game/pages, game/pages_rules
 part game/questions, game/questions_rules
 
 import ./affairs
@@ -16,18 +18,6 @@ import ./script { Page }
 import ./transcript
 
 const nothing_performed = "No page has been handed back yet."
-
-// Whether the player found a request's order without help.
-table Mark | box: Str {
-  helped   | "[h]"
-  unhelped | "[x]"
-}
-
-table Mark.improves_on(self, earlier: Mark?) -> Bool {
-  _         | none          => true
-  :unhelped | some(:helped) => true
-  _         | _             => false
-}
 
 // Where the player has got to. A bookmark keeps all of it.
 type Place {
@@ -101,20 +91,13 @@ pub fn Game.respond(edit self, line: Str) -> List<Text> {
     :pages => @loose_pages()
     :stage => @describe_stage()
     :note => @print_note()
-    :requests => Request.all.flat_map(request => @checkbox(request))
+    :requests => @list_requests()
     :outlooks => Request.all.map(request => outlook.describe(request, @place.order))
     :aim(aim) => [@take_aim(aim)]
     :hint => @hint()
     :rewind => @rewind()
-    :undo => {
-      page = @place.order.take_back() else return [nothing_performed]
-      [blown_away([page])] + @position()
-    }
-    :again => {
-      @place.order = RunningOrder.new()
-      @place.is_helped = false
-      ["Another gust! The singers go back to their places."] + @position()
-    }
+    :undo => @undo()
+    :again => @start_again()
     :bookmark => [@keep_place()]
     :back => @go_back()
     :help => help_rows()
@@ -172,16 +155,6 @@ pub fn warns_me_of_help(take game: Game, back: Str, again: Str) -> Bool {
   was_helped and not played.place.is_helped
 }
 
-spec fn pages_after(pages: [Page], command: Command?) -> [Page] {
-  match command {
-    some(:hand_back(batch)) if every page: Page { (pages + batch).count_of(page) <= 1 } =>
-      pages + batch
-    some(:undo) if pages.size > 0 => pages[..pages.size - 1]
-    some(:again) => []
-    else => pages
-  }
-}
-
 spec fn aim_after(aim: Request?, granted: Map<Request, Mark>, command: Command?) -> Request? {
   match command {
     some(:aim(:at(request))) => request
@@ -199,62 +172,6 @@ spec fn gives_hint(before: Game, rows: [Text], after: Game) -> Bool {
     none => rows.last() == outlook.describe(request, after.place.order)
       and after.place.is_helped == before.place.is_helped
   }
-}
-
-// A request becomes an [x] only by an unhelped performance that grants it, and then stays one.
-spec fn adds_grants(
-  before: Map<Request, Mark>,
-  show: Performance,
-  is_helped: Bool,
-  after: Map<Request, Mark>,
-) -> Bool {
-  every request: Request {
-    after.has(request) == (before.has(request) or request.is_granted_by(show))
-      and (after.get(request) == :unhelped)
-        == (before.get(request) == :unhelped or (request.is_granted_by(show) and not is_helped))
-  }
-}
-
-fn Game.hand_back(edit self, pages: [Page]) -> List<Text> {
-  already_read = @place.order.pages.size
-  @place.order.hand_back(pages) catch repeated {
-    return ["Page {repeated.page.letter} can only be performed once, so nothing was handed back."]
-  }
-
-  show = perform(@place.order)
-  var parts = show.scenes[already_read..].map(scene => transcript.performed(scene))
-  if @place.order.is_complete() { parts += [program_note.write(show), @grant_requests(show)] }
-  prose.blocks(parts + [@position()])
-}
-
-fn Game.grant_requests(edit self, show: Performance) -> List<Text> {
-  claim adds_grants(old @granted, show, @place.is_helped, @granted)
-
-  mark: Mark = if @place.is_helped { :helped } else { :unhelped }
-  fresh = Request.all.filter(request => {
-    mark.improves_on(@granted.get(request)) and request.is_granted_by(show)
-  })
-
-  for at, request in fresh {
-    invariant every other: Request {
-      @granted.get(other)
-        == if fresh[..at].has(other) { some(mark) } else { (old @granted).get(other) }
-    }
-
-    @granted[request] = mark
-  }
-
-  score = if @granted.size == Request.all.size {
-    "Bravissimo! Every request has been granted, and even the wind applauds."
-  } else {
-    "Requests granted: {@granted.size} of {Request.all.size}. Type requests to see them all."
-  }
-
-  fresh.flat_map(request => @checkbox(request)) + [score]
-}
-
-fn Game.checkbox(self, request: Request) -> List<Text> {
-  prose.paragraph("  {@granted.get(request)?.box else "[ ]"} ", request.wish)
 }
 
 fn Game.take_aim(edit self, aim: Aim) -> Text {
@@ -350,15 +267,6 @@ fn Game.progress(self) -> Text {
   } else {
     "Performed: {letters(@place.order.pages)}. {loose}"
   }
-}
-
-fn blown_away(pages: [Page]) -> Text {
-  names = prose.series(pages.map(page => "{page.letter}"))
-  if pages.size == 1 {
-    return "Page {names} blows away again, and everyone forgets it."
-  }
-
-  "Pages {names} blow away again, and everyone forgets them."
 }
 
 fn letters(pages: [Page]) -> Text { pages.map(page => page.letter).join(" ") }

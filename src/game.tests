@@ -12,48 +12,6 @@ fn reply(typed: [Str]) -> Text {
   rows.join("\n")
 }
 
-test "a page is performed as it's handed back, with its meanings, flags and protests" {
-  expect reply(["g"]) == """
-    Page G: The Apothecary
-      G1  Marietta arrives by donkey and snatches up the elixir.
-      G2  She [Marietta] falls in love with him [???], against medical advice.
-            ?? No possible meaning for "him". Nobody moves.
-
-    Performed: G. In the orchestra: A B C D E F H I.
-    """
-  expect reply(["f g", "b"]) == """
-    Page B: The Pledge
-      B1  He [Tonio] falls in love with her [Marietta] in waltz time.
-      B2  He [Tonio] kneels in the wet grass and gives it [the elixir] to her
-          [Marietta].
-            !! Tonio protests: "But I don't have the elixir!"
-
-    Performed: F G B. In the orchestra: A C D E H I.
-    """
-}
-
-test "a page that was performed is refused" {
-  expect reply(["f", "b f"]) == "Page F can only be performed once, so nothing was handed back."
-  expect reply(["f", "b f", "b"]) == reply(["f", "b"])
-}
-
-test "a word that's made of pages' letters hands them back" {
-  performed = reply(["hi"])
-  expect performed == reply(["h i"])
-  expect performed.ends_with("\nPerformed: H I. In the orchestra: A B C D E F G.")
-  expect reply(["hi", "ache"]) == "Page H can only be performed once, so nothing was handed back."
-}
-
-test "a refusal names the earliest letter among the repeats, and not the first that was typed" {
-  expect reply(["f b", "f b"]) == "Page B can only be performed once, so nothing was handed back."
-}
-
-test "a page that's taken back leaves no trace" {
-  expect reply(["f g", "undo", "b"]) == reply(["f", "b"])
-  expect reply(["f g", "again", "b"]) == reply(["b"])
-  expect reply(["undo"]) == "No page has been handed back yet."
-}
-
 test "in a line that has a singer, the other one is the latest singer outside it" {
   expect reply(["g", "h"]) == """
     Page H: The Baron
@@ -107,15 +65,6 @@ test "a woman in the line changes nothing for the other man" {
           - "the other man" is Tonio (in B2), the most recently mentioned man, apart
             from Orlando (in D1), whom "other" passes over.
     """)
-}
-
-test "requests are granted by whole performances, and stay granted" {
-  expect not reply(["f b e", "requests"]).contains("[x]")
-  expect reply(["acdifbegh"])
-    .contains("  [x] The priest wants a wedding.\nRequests granted: 1 of 7")
-  expect not reply(["acdifbegh", "undo", "h"]).contains("[x]")
-  expect reply(["acdifbegh", "again", "requests"]).count("[x]") == 1
-  expect reply(["fbihedagc", "again", "fhibgceda"]).contains("Bravissimo!")
 }
 
 fn facts_of(stage: Stage) -> List<Text> {
