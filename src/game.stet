@@ -1,4 +1,6 @@
 // Answers each of the player's commands.
+part game/aims, game/aims_rules
+part game/bookmark, game/bookmark_rules
 part game/help
 part game/marks, game/marks_rules
 part game/pages, game/pages_rules
@@ -92,7 +94,7 @@ pub fn Game.respond(edit self, line: Str) -> List<Text> {
     :stage => @describe_stage()
     :note => @print_note()
     :requests => @list_requests()
-    :outlooks => Request.all.map(request => outlook.describe(request, @place.order))
+    :outlooks => @list_outlooks()
     :aim(aim) => [@take_aim(aim)]
     :hint => @hint()
     :rewind => @rewind()
@@ -103,151 +105,6 @@ pub fn Game.respond(edit self, line: Str) -> List<Text> {
     :help => help_rows()
     :quit => @quit()
   }
-}
-
-// Nothing calls this. It proves that no commands between `bookmark` and `back` can lose the
-// player's place or hide the help that led there, and that neither command changes what's granted.
-pub fn keeps_my_place(take game: Game, bookmark: Str, between: [Text], back: Str) -> Bool {
-  require commands.parse(bookmark) is some(:bookmark), commands.parse(back) is some(:back)
-  require between.all(line => commands.parse(line) is not some(:bookmark))
-  claim result
-
-  var played = copy game
-  _ = played.respond(bookmark)
-  if played.granted != game.granted { return false }
-
-  spec kept = played.bookmark
-  for line in between {
-    invariant played.bookmark == kept
-
-    _ = played.respond(line)
-  }
-
-  away = copy played
-  _ = played.respond(back)
-  played.place.order.pages == game.place.order.pages
-    and played.place.aim == game.place.aim
-    and played.granted == away.granted
-    and (played.place.is_helped or not (game.place.is_helped or away.place.is_helped))
-}
-
-// Nothing calls this. It proves that `back` warns of help just when the player is helped, and that
-// a player who does as the warning says is helped no longer.
-pub fn warns_me_of_help(take game: Game, back: Str, again: Str) -> Bool {
-  require commands.parse(back) is some(:back), commands.parse(again) is some(:again)
-  require game.bookmark is not none
-  claim result
-
-  var played = copy game
-  rows = played.respond(back)
-  was_helped = played.place.is_helped
-  if rows.has("A hint helped you to this bookmark. Type again to start afresh without help.") {
-    _ = played.respond(again)
-  } else if rows.has(
-    "Your hint still counts as help. To go on without it, type again and then back."
-  ) {
-    _ = played.respond(again)
-    _ = played.respond(back)
-  } else {
-    return not was_helped
-  }
-
-  was_helped and not played.place.is_helped
-}
-
-spec fn aim_after(aim: Request?, granted: Map<Request, Mark>, command: Command?) -> Request? {
-  match command {
-    some(:aim(:at(request))) => request
-    some(:aim(:off)) => none
-    some(:hint) if aim is none => Request.all.first_where(request => not granted.has(request))
-    else => aim
-  }
-}
-
-// The reply ends by naming a page whenever the aim has a hint, and only then is it help.
-spec fn gives_hint(before: Game, rows: [Text], after: Game) -> Bool {
-  request = after.place.aim else return after.place.is_helped == before.place.is_helped
-  match outlook.hint(request, after.place.order) {
-    some(hint) => rows.last() == hint.advice() and after.place.is_helped
-    none => rows.last() == outlook.describe(request, after.place.order)
-      and after.place.is_helped == before.place.is_helped
-  }
-}
-
-fn Game.take_aim(edit self, aim: Aim) -> Text {
-  match aim {
-    :at(request) => {
-      @place.aim = request
-      outlook.describe(request, @place.order)
-    }
-    :off => {
-      @place.aim = none
-      "You aren't aiming at any request now."
-    }
-    :unknown => "You can aim at {prose.series(Request.all.map(request => "{request.name}"), "or")}."
-  }
-}
-
-fn Game.hint(edit self) -> List<Text> {
-  claim @place.aim == aim_after(old @place.aim, @granted, :hint)
-  claim gives_hint(old self, result, self)
-
-  request = @place.aim
-    else Request.all.first_where(request => not @granted.has(request))
-    else return ["All the requests have been granted."]
-  chosen: List<Text> = if @place.aim is none { ["Aiming at the {request.name}."] } else { [] }
-  @place.aim = request
-
-  hint = outlook.hint(request, @place.order)
-    else return chosen + [outlook.describe(request, @place.order)]
-  @place.is_helped = true
-  chosen + [hint.advice()]
-}
-
-fn Game.rewind(edit self) -> List<Text> {
-  claim match @place.aim {
-    some(request) => is_last_chance(request, @place.order.pages, old @place.order.pages)
-    none => @place.order.pages == old @place.order.pages
-  }
-
-  request = @place.aim else return ["You aren't aiming at any request, so nothing was taken back."]
-  match outlook.of(request, @place.order) {
-    :ways(_) => ["There is still a way to please the {request.name}, so nothing was taken back."]
-    :granted => ["This order already pleases the {request.name}, so nothing was taken back."]
-    :lost(pages) => {
-      for taken in 0..pages.size {
-        invariant @place.order.pages
-          == (old @place.order.pages)[..(old @place.order.pages).size - taken]
-
-        _ = @place.order.take_back()
-      }
-
-      [blown_away(pages)] + @position()
-    }
-  }
-}
-
-fn Game.keep_place(edit self) -> Text {
-  @bookmark = @place
-  if @place.order.pages.is_empty() { return "Bookmarked: the start." }
-  "Bookmarked: {letters(@place.order.pages)}."
-}
-
-fn Game.go_back(edit self) -> List<Text> {
-  bookmark = @bookmark else return ["There is no bookmark."]
-
-  // Help is merged, and not restored. If `back` could forget a hint, it would lead to an [x].
-  @place = Place { ..bookmark, is_helped: bookmark.is_helped or @place.is_helped }
-
-  warning: List<Text> = if bookmark.is_helped {
-    ["A hint helped you to this bookmark. Type again to start afresh without help."]
-  } else if @place.is_helped {
-    ["Your hint still counts as help. To go on without it, type again and then back."]
-  } else {
-    []
-  }
-
-  ["Back to the bookmark."] + warning + @position()
 }
 
 // Ends the reply to each change of the order.

@@ -5,6 +5,8 @@ import ./model_text { checkbox_text, note_text, performed_text, stage_text, text
 import ./stage { Stage }
 import ./wording
 
+fn Game.say(edit self, line: Str) -> Text { @respond(line).join("\n") }
+
 // Plays the commands, and returns the reply to the last.
 fn reply(typed: [Str]) -> Text {
   var game = Game.new(), rows = List<Text>()

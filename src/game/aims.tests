@@ -1,8 +1,5 @@
 // Plays the commands that look ahead.
 import random
-import ./game { Game }
-
-fn Game.say(edit self, line: Str) -> Text { @respond(line).join("\n") }
 
 // The rest of the reply is as it would be with no aim.
 fn Game.last_row(edit self, line: Str) -> Text { @respond(line).last() else panic("no reply") }

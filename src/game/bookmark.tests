@@ -1,7 +1,4 @@
 // Plays bookmark and back.
-import ./game { Game }
-
-fn Game.say(edit self, line: Str) -> Text { @respond(line).join("\n") }
 
 fn game_after(typed: [Str]) -> Game {
   var game = Game.new()

@@ -1,0 +1,25 @@
+// `bookmark` and `back`.
+part of game
+
+fn Game.keep_place(edit self) -> Text {
+  @bookmark = @place
+  if @place.order.pages.is_empty() { return "Bookmarked: the start." }
+  "Bookmarked: {letters(@place.order.pages)}."
+}
+
+fn Game.go_back(edit self) -> List<Text> {
+  bookmark = @bookmark else return ["There is no bookmark."]
+
+  // Help is merged, and not restored. If `back` could forget a hint, it would lead to an [x].
+  @place = Place { ..bookmark, is_helped: bookmark.is_helped or @place.is_helped }
+
+  warning: List<Text> = if bookmark.is_helped {
+    ["A hint helped you to this bookmark. Type again to start afresh without help."]
+  } else if @place.is_helped {
+    ["Your hint still counts as help. To go on without it, type again and then back."]
+  } else {
+    []
+  }
+
+  ["Back to the bookmark."] + warning + @position()
+}
