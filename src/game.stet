@@ -1,4 +1,6 @@
-// Answers each of the player's commands.
+// Answers each of the player's commands. A command's code is in a part under game/, and the rule
+// that it keeps is beside that, in the part's `_rules` file.
+part game_rules
 part game/aims, game/aims_rules
 part game/bookmark, game/bookmark_rules
 part game/help
@@ -39,49 +41,9 @@ pub fn Game.new() -> Game { Game {} }
 
 // Returns the lines to print.
 pub fn Game.respond(edit self, line: Str) -> List<Text> {
-  claim match (commands.parse(line), old @place.aim, old @bookmark) {
-    (some(:rewind), some(request), _) =>
-      is_last_chance(request, @place.order.pages, old @place.order.pages)
-    (some(:back), _, some(bookmark)) => @place.order.pages == bookmark.order.pages
-    else => @place.order.pages == pages_after(old @place.order.pages, commands.parse(line))
-  }
-
-  claim @is_over == (old @is_over or commands.parse(line) is some(:quit))
-
-  claim if commands.parse(line) is some(:why(passage)) {
-    answers_why(result, perform(@place.order), passage)
-  }
-
-  claim if commands.parse(line) is some(:note) and @place.order.is_complete() {
-    result == program_note.write(perform(@place.order))
-  }
-
-  // Only handing back the last page grants a request, and nothing takes one away.
   claim match commands.parse(line) {
-    some(:hand_back(batch))
-      if @place.order.pages == (old @place.order).pages + batch and @place.order.is_complete() =>
-        adds_grants(old @granted, perform(@place.order), old @place.is_helped, @granted)
-    else => identical(@granted, old @granted)
-  }
-
-  claim match (commands.parse(line), old @bookmark) {
-    (some(:back), some(bookmark)) => @place.aim == bookmark.aim
-    else => @place.aim == aim_after(old @place.aim, old @granted, commands.parse(line))
-  }
-
-  // Only `bookmark` changes the bookmark.
-  claim @bookmark == match commands.parse(line) {
-    some(:bookmark) => some(@place)
-    else => old @bookmark
-  }
-
-  // A performance is helped from when `hint` names a page, or `back` returns to a helped one, until
-  // `again`.
-  claim match commands.parse(line) {
-    some(:hint) => gives_hint(old self, result, self)
-    some(:again) => not @place.is_helped
-    some(:back) if old @bookmark is some(bookmark) and bookmark.is_helped => @place.is_helped
-    else => @place.is_helped == old @place.is_helped
+    some(command) => obeys(command, old self, result, self)
+    none => identical(self, old self)
   }
 
   command = commands.parse(line)

@@ -6,6 +6,8 @@ fn Game.list_outlooks(self) -> List<Text> {
 }
 
 fn Game.take_aim(edit self, aim: Aim) -> Text {
+  claim takes_aim(aim, old self, self)
+
   match aim {
     :at(request) => {
       @place.aim = request
@@ -20,7 +22,6 @@ fn Game.take_aim(edit self, aim: Aim) -> Text {
 }
 
 fn Game.hint(edit self) -> List<Text> {
-  claim @place.aim == aim_after(old @place.aim, @granted, :hint)
   claim gives_hint(old self, result, self)
 
   request = @place.aim
@@ -36,10 +37,7 @@ fn Game.hint(edit self) -> List<Text> {
 }
 
 fn Game.rewind(edit self) -> List<Text> {
-  claim match @place.aim {
-    some(request) => is_last_chance(request, @place.order.pages, old @place.order.pages)
-    none => @place.order.pages == old @place.order.pages
-  }
+  claim rewinds(old self, self)
 
   request = @place.aim else return ["You aren't aiming at any request, so nothing was taken back."]
   match outlook.of(request, @place.order) {

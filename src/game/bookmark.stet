@@ -2,12 +2,16 @@
 part of game
 
 fn Game.keep_place(edit self) -> Text {
+  claim keeps_place(old self, self)
+
   @bookmark = @place
   if @place.order.pages.is_empty() { return "Bookmarked: the start." }
   "Bookmarked: {letters(@place.order.pages)}."
 }
 
 fn Game.go_back(edit self) -> List<Text> {
+  claim goes_back(old self, self)
+
   bookmark = @bookmark else return ["There is no bookmark."]
 
   // Help is merged, and not restored. If `back` could forget a hint, it would lead to an [x].

@@ -2,6 +2,8 @@
 part of game
 
 fn Game.hand_back(edit self, pages: [Page]) -> List<Text> {
+  claim hands_back(pages, old self, self)
+
   already_read = @place.order.pages.size
   @place.order.hand_back(pages) catch repeated {
     return ["Page {repeated.page.letter} can only be performed once, so nothing was handed back."]
@@ -14,11 +16,15 @@ fn Game.hand_back(edit self, pages: [Page]) -> List<Text> {
 }
 
 fn Game.undo(edit self) -> List<Text> {
+  claim undoes(old self, self)
+
   page = @place.order.take_back() else return [nothing_performed]
   [blown_away([page])] + @position()
 }
 
 fn Game.start_again(edit self) -> List<Text> {
+  claim starts_again(old self, self)
+
   @place.order = RunningOrder.new()
   @place.is_helped = false
   ["Another gust! The singers go back to their places."] + @position()

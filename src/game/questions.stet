@@ -38,6 +38,8 @@ fn Game.loose_pages(self) -> List<Text> {
 }
 
 fn Game.print_note(self) -> List<Text> {
+  claim answers_note(result, @place.order)
+
   if @place.order.is_complete() { return program_note.write(perform(@place.order)) }
   ["The printer is waiting for the rest of the plot.", @progress()]
 }

@@ -17,3 +17,8 @@ spec fn answers_why(rows: [Text], show: Performance, passage: Passage) -> Bool {
     }
   }
 }
+
+// Once the order is complete, the answer is the program note of its performance.
+spec fn answers_note(rows: [Text], order: RunningOrder) -> Bool {
+  if order.is_complete() { rows == program_note.write(perform(order)) }
+}
