@@ -70,22 +70,18 @@ pub fn Game.respond(edit self, line: Str) -> List<Text> {
 }
 
 // Ends the reply to each change of the order.
-fn Game.position(self) -> List<Text> {
-  request = @place.aim else return [@progress()]
-  [@progress(), outlook.describe(request, @place.order)]
+fn Place.summary(self) -> List<Text> {
+  request = @aim else return [@progress()]
+  [@progress(), outlook.describe(request, @order)]
 }
 
-fn Game.progress(self) -> Text {
-  if @place.order.is_complete() {
+fn Place.progress(self) -> Text {
+  if @order.is_complete() {
     return "Every page has been performed. Type again for a new order."
   }
 
-  loose = "In the orchestra: {letters(@place.order.loose())}."
-  if @place.order.pages.is_empty() {
-    loose
-  } else {
-    "Performed: {letters(@place.order.pages)}. {loose}"
-  }
+  loose = "In the orchestra: {letters(@order.loose())}."
+  if @order.pages.is_empty() { loose } else { "Performed: {letters(@order.pages)}. {loose}" }
 }
 
 fn letters(pages: [Page]) -> Text { pages.map(page => page.letter).join(" ") }

@@ -51,7 +51,7 @@ fn Game.rewind(edit self) -> List<Text> {
         _ = @place.order.take_back()
       }
 
-      [blown_away(pages)] + @position()
+      [blown_away(pages)] + @place.summary()
     }
   }
 }

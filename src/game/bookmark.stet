@@ -25,5 +25,5 @@ fn Game.go_back(edit self) -> List<Text> {
     []
   }
 
-  ["Back to the bookmark."] + warning + @position()
+  ["Back to the bookmark."] + warning + @place.summary()
 }

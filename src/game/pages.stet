@@ -12,14 +12,14 @@ fn Game.hand_back(edit self, pages: [Page]) -> List<Text> {
   show = perform(@place.order)
   var parts = show.scenes[already_read..].map(scene => transcript.performed(scene))
   if @place.order.is_complete() { parts += [program_note.write(show), @grant_requests(show)] }
-  prose.blocks(parts + [@position()])
+  prose.blocks(parts + [@place.summary()])
 }
 
 fn Game.undo(edit self) -> List<Text> {
   claim undoes(old self, self)
 
   page = @place.order.take_back() else return [nothing_performed]
-  [blown_away([page])] + @position()
+  [blown_away([page])] + @place.summary()
 }
 
 fn Game.start_again(edit self) -> List<Text> {
@@ -27,7 +27,7 @@ fn Game.start_again(edit self) -> List<Text> {
 
   @place.order = RunningOrder.new()
   @place.is_helped = false
-  ["Another gust! The singers go back to their places."] + @position()
+  ["Another gust! The singers go back to their places."] + @place.summary()
 }
 
 fn blown_away(pages: [Page]) -> Text {

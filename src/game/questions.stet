@@ -33,7 +33,7 @@ fn Game.describe_stage(self) -> List<Text> {
 }
 
 fn Game.loose_pages(self) -> List<Text> {
-  if @place.order.is_complete() { return [@progress()] }
+  if @place.order.is_complete() { return [@place.progress()] }
   @place.order.loose().flat_map(page => transcript.written(page))
 }
 
@@ -41,5 +41,5 @@ fn Game.print_note(self) -> List<Text> {
   claim answers_note(result, @place.order)
 
   if @place.order.is_complete() { return program_note.write(perform(@place.order)) }
-  ["The printer is waiting for the rest of the plot.", @progress()]
+  ["The printer is waiting for the rest of the plot.", @place.progress()]
 }
