@@ -1,3 +1,4 @@
+// Plays whole performances. The helpers at the top also serve the tests in game/.
 import random
 import ./helpers { expect_in_order, flat, order_of }
 import ./model { flawless_orders, model_of }
@@ -5,14 +6,28 @@ import ./model_text { checkbox_text, note_text, performed_text, stage_text, text
 import ./stage { Stage }
 import ./wording
 
-fn Game.say(edit self, line: Str) -> Text { @respond(line).join("\n") }
-
 // Plays the commands, and returns the reply to the last.
-fn reply(typed: [Str]) -> Text {
-  var game = Game.new(), rows = List<Text>()
-  for line in typed { rows = game.respond(line) }
+fn Game.play(edit self, typed: [Str]) -> Text {
+  var rows = List<Text>()
+  for line in typed { rows = @respond(line) }
   rows.join("\n")
 }
+
+fn Game.say(edit self, line: Str) -> Text { @play([line]) }
+
+fn game_after(typed: [Str]) -> Game {
+  var game = Game.new()
+  _ = game.play(typed)
+  game
+}
+
+// The reply to the last of the commands, in a new game.
+fn reply(typed: [Str]) -> Text {
+  var game = Game.new()
+  game.play(typed)
+}
+
+const punctuation = ascii_set(".,!\"")
 
 test "in a line that has a singer, the other one is the latest singer outside it" {
   expect reply(["g", "h"]) == """
@@ -108,8 +123,6 @@ fn expect_agreement(pages: [Page]) {
   expect printed.lines().all(row => row.size <= 80)
 }
 
-const punctuation = ascii_set(".,!\"")
-
 // Starting with F, as a player soon learns to, gets more lines as far as the singers.
 test "the transcript, the stage, why, the note and the requests agree with the model" (
   seed: u64,
@@ -131,10 +144,6 @@ test "forty-one orders are flawless, and the game agrees with the model on each"
 // This covers a request that's added later, too.
 test "a player who finds every flawless order is granted every request" {
   var game = Game.new()
-  for pages in flawless_orders([]) {
-    _ = game.respond("again")
-    _ = game.respond(letters(pages))
-  }
-
+  for pages in flawless_orders([]) { _ = game.play(["again", letters(pages)]) }
   expect Request.all.filter(request => not game.granted.has(request)) == []
 }

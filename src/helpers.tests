@@ -1,3 +1,4 @@
+import random
 import ./performance { Performance, perform }
 import ./running_order { RunningOrder }
 import ./script { Page }
@@ -7,6 +8,13 @@ pub fn order_of(letters: Str) -> RunningOrder {
   var order = RunningOrder.new()
   order.hand_back(letters.char_list().map(c => Page.from_name("{c}") else panic("not a page")))
   order
+}
+
+// The letters of up to nine pages, in a shuffled order.
+pub fn drawn_letters(seed: u64, page_count: u8) -> Text {
+  var rng = random.new(seed), letters = Page.all.map(page => page.name)
+  rng.shuffle(edit letters)
+  letters.first_items(page_count % 10).join("")
 }
 
 pub fn performed(letters: Str) -> Performance { perform(order_of(letters)) }

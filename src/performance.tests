@@ -2,7 +2,7 @@ import random
 import ./affairs
 import ./cast { Prop }
 import ./explanation
-import ./helpers { order_of, performed }
+import ./helpers { drawn_letters, order_of, performed }
 import ./lines { Part, Verb }
 import ./model { Model }
 import ./model_text { affairs_text, note_text, performed_text, text_of, why_text }
@@ -40,17 +40,11 @@ test "there's an order in which every line can be performed" {
   expect performed("fbhagcied").beats().all(beat => beat.outcome is some(:done(_)))
 }
 
-fn expect_rehearsal_agrees(letters: Str) {
-  show = performed(letters)
-  rehearsal = rehearse(order_of(letters).pages)
-  expect rehearsal
-    == Rehearsal { mentions: show.mentions, stage: show.stage, incidents: show.incidents() }
-}
-
 test "a rehearsal ends as the performance does" (seed: u64, page_count: u8) {
-  var rng = random.new(seed), letters = Page.all.map(page => page.name)
-  rng.shuffle(edit letters)
-  expect_rehearsal_agrees(letters.first_items(page_count % 10).join(""))
+  letters = drawn_letters(seed, page_count)
+  show = performed(letters)
+  expect rehearse(order_of(letters).pages)
+    == Rehearsal { mentions: show.mentions, stage: show.stage, incidents: show.incidents() }
 }
 
 test "a rehearsal notices a flag, a protest and a revival" {

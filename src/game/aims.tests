@@ -1,5 +1,5 @@
 // Plays the commands that look ahead.
-import random
+import ../helpers { drawn_letters }
 
 // The rest of the reply is as it would be with no aim.
 fn Game.last_row(edit self, line: Str) -> Text { @respond(line).last() else panic("no reply") }
@@ -20,8 +20,7 @@ test "aim alone prints every outlook, and changes nothing" {
 }
 
 test "partway through an order, aim alone shows which requests are lost" {
-  var game = Game.new()
-  _ = game.say("f g")
+  var game = game_after(["f g"])
   expect game.say("aim") == """
     Priest: 2571 ways.
     Prompter: 1260 ways.
@@ -34,8 +33,7 @@ test "partway through an order, aim alone shows which requests are lost" {
 }
 
 test "a complete order has either granted a request or lost it, whatever was granted before" {
-  var game = Game.new()
-  for line in ["fhibgceda", "again", "fbihedagc"] { _ = game.say(line) }
+  var game = game_after(["fhibgceda", "again", "fbihedagc"])
   expect game.say("aim") == """
     Priest: granted by this order.
     Prompter: granted by this order.
@@ -62,10 +60,9 @@ test "the aim's outlook follows each change of the order" {
 }
 
 test "rewind takes back as many pages as the outlook says, just as undo would" {
-  var game = Game.new()
-  for line in ["aim critic", "f b e"] { _ = game.say(line) }
+  var game = game_after(["aim critic", "f b e"])
   var undone = copy game
-  for _ in 0..2 { _ = undone.say("undo") }
+  _ = undone.play(["undo", "undo"])
   expect game.say("Rewind") == """
     Pages B and E blow away again, and everyone forgets them.
     Performed: F. In the orchestra: A B C D E G H I.
@@ -75,8 +72,7 @@ test "rewind takes back as many pages as the outlook says, just as undo would" {
 }
 
 test "rewind can take back every page" {
-  var game = Game.new()
-  for line in ["abcdefghi", "aim mother"] { _ = game.say(line) }
+  var game = game_after(["abcdefghi", "aim mother"])
   expect game.say("rewind") == """
     Pages A, B, C, D, E, F, G, H and I blow away again, and everyone forgets them.
     In the orchestra: A B C D E F G H I.
@@ -90,16 +86,14 @@ test "with no aim, or with a way left, rewind changes nothing and says why" {
     ("aim critic", "f", "There is still a way to please the critic"),
     ("aim critic", "fhibgceda", "This order already pleases the critic"),
   )
-  var game = Game.new()
-  for line in [aim, pages] { _ = game.say(line) }
+  var game = game_after([aim, pages])
   before = copy game
   expect game.say("rewind") == "{reason}, so nothing was taken back."
   expect game == before
 }
 
 test "hint prints the outlook if there's no way, and a page once rewind has found one" {
-  var game = Game.new()
-  for line in ["AIM Critic", "f b e"] { _ = game.say(line) }
+  var game = game_after(["AIM Critic", "f b e"])
   expect game.say("Hint") == "Critic: no way since page B. Take back 2 pages."
   _ = game.say("undo")
   expect game.say("rewind") == """
@@ -126,12 +120,7 @@ test "from any position, rewinding and then following each hint grants the aim" 
   seed: u64,
   page_count: u8,
 ) {
-  var game = Game.new(), rng = random.new(seed), letters = Page.all.map(page => page.name)
-  rng.shuffle(edit letters)
-  for line in [letters.first_items(page_count % 10).join(""), "aim {request.name}", "rewind"] {
-    _ = game.say(line)
-  }
-
+  var game = game_after([drawn_letters(seed, page_count), "aim {request.name}", "rewind"])
   while game.say("hint").strip_prefix("Try page ") is some(advice) {
     expect game.say(advice[..1]).starts_with("Page {advice[..1]}: ")
   }
@@ -146,8 +135,7 @@ fn marks(reply: Str) -> Text {
 }
 
 test "a helped performance marks its requests [h], until an unhelped one grants them" {
-  var game = Game.new()
-  for line in ["f h i b", "aim critic"] { _ = game.say(line) }
+  var game = game_after(["f h i b", "aim critic"])
   expect game.say("hint") == "Try page E, which leaves 1 way."  // So does G.
   helped = game.say("e g c d a")
   expect helped.ends_with("\nCritic: granted by this order.")
@@ -169,33 +157,30 @@ test "an outlook, a rewind and a hint that names no page aren't help" {
   expect marks(game.say("fbihedagc")) == "xxxxxx"
   expect game.say("hint")
     == "Aiming at the critic.\nCritic: no way since page B. Take back 8 pages."
-  for line in ["rewind", "hibegcda"] { _ = game.say(line) }
+  _ = game.play(["rewind", "hibegcda"])
   expect marks(game.say("requests")) == "xxxxxxx"
   _ = game.say("aim off")
   expect game.say("hint") == "All the requests have been granted."
 }
 
 test "a hint still counts as help after undo, and a refusal leaves the aim" {
-  var game = Game.new()
-  _ = game.say("aim doctor")
+  var game = game_after(["aim doctor"])
   expect game.say("hint") == "Try page H, which leaves 756 ways."
   expect game.say("aim tenor")
     == "You can aim at priest, prompter, doctor, conductor, children, critic or mother."
   expect game.say("h h") == "Page H can only be performed once, so nothing was handed back."
   expect game.last_row("f") == "Doctor: 516 ways."
-  for line in ["undo", "hfagcbdei"] { _ = game.say(line) }
+  _ = game.play(["undo", "hfagcbdei"])
   expect marks(game.say("requests")) == "  h    "
 }
 
 test "a hint still counts as help after rewind, and after the aim is cleared" {
-  var game = Game.new()
-  for line in ["aim critic", "hint", "a", "rewind", "aim off"] { _ = game.say(line) }
+  var game = game_after(["aim critic", "hint", "a", "rewind", "aim off"])
   expect marks(game.say("fhibgceda")) == "hhhh"
 }
 
 test "a helped performance leaves an [x] alone, and its own requests count as granted" {
-  var game = Game.new()
-  for line in ["fhibgceda", "again", "aim children", "f b"] { _ = game.say(line) }
+  var game = game_after(["fhibgceda", "again", "aim children", "f b"])
   expect game.say("hint") == "Try page I, which leaves 2 ways."
   finished = game.say("i h e d a g c")
   expect marks(finished) == "hhh"

@@ -1,11 +1,5 @@
 // Plays bookmark and back.
 
-fn game_after(typed: [Str]) -> Game {
-  var game = Game.new()
-  for line in typed { _ = game.say(line) }
-  game
-}
-
 test "back needs a bookmark, which can be at the start" {
   var game = Game.new()
   expect game.say("back") == "There is no bookmark."
@@ -26,7 +20,7 @@ test "with no bookmark, back leaves the pages, the aim and the help, and prints 
 test "play goes on from the bookmark, as often as the player returns to it" {
   var game = game_after(["f b"])
   expect game.say("bookmark") == "Bookmarked: F B."
-  for line in ["again", "f g b"] { _ = game.say(line) }
+  _ = game.play(["again", "f g b"])
   returned = "Back to the bookmark.\nPerformed: F B. In the orchestra: A C D E G H I."
   expect game.say("back") == returned
 
@@ -42,7 +36,7 @@ test "play goes on from the bookmark, as often as the player returns to it" {
 test "back returns to the bookmark's aim, and prints its outlook" {
   var game = game_after(["aim critic", "f h i"])
   expect game.say("bookmark") == "Bookmarked: F H I."
-  for line in ["aim doctor", "undo", "undo"] { _ = game.say(line) }
+  _ = game.play(["aim doctor", "undo", "undo"])
   returned = """
     Back to the bookmark.
     Performed: F H I. In the orchestra: A B C D E G.
@@ -150,7 +144,7 @@ test "going back to a helped ending doesn't turn its marks to [x]" {
 test "a player who goes back after each hint, and then follows it, gets no [x]" {
   var game = game_after(["aim critic", "bookmark"])
   while game.say("hint").strip_prefix("Try page ") is some(advice) {
-    for line in ["back", advice[..1], "bookmark"] { _ = game.say(line) }
+    _ = game.play(["back", advice[..1], "bookmark"])
   }
 
   expect game.say("requests").contains("[h] The critic")
