@@ -1,4 +1,4 @@
-// Plays whole performances. The helpers at the top also serve the tests in game/.
+// The helpers at the top serve the tests in game/ too. The tests here are of whole performances.
 import random
 import ./helpers { expect_in_order, flat, order_of }
 import ./model { flawless_orders, model_of }
@@ -15,6 +15,9 @@ fn Game.play(edit self, typed: [Str]) -> Text {
 
 fn Game.say(edit self, line: Str) -> Text { @play([line]) }
 
+// This is the outlook, after a change of the order while there's an aim.
+fn Game.last_row(edit self, line: Str) -> Text { @respond(line).last() else panic("no reply") }
+
 fn game_after(typed: [Str]) -> Game {
   var game = Game.new()
   _ = game.play(typed)
@@ -25,6 +28,20 @@ fn game_after(typed: [Str]) -> Game {
 fn reply(typed: [Str]) -> Text {
   var game = Game.new()
   game.play(typed)
+}
+
+// The mark that a reply shows for each request, from the priest's to the mother's, as in "hh h h ".
+// A request that it doesn't list gets "-". No row may be out of order, or listed twice.
+fn marks(text: Str) -> Text {
+  var rows = text.lines().filter(row => row.starts_with("  [")), found = ""
+  for name in ["priest", "prompter", "doctor", "conductor", "children", "critic", "mother"] {
+    wisher = if name == "mother" { "Tonio's" } else { "The" }
+    is_listed = rows.first() is some(row) and row[4..].starts_with("] {wisher} {name} ")
+    found.add(if is_listed { rows.remove(0)[3..4] } else { "-" })
+  }
+
+  expect rows.is_empty()
+  found
 }
 
 const punctuation = ascii_set(".,!\"")

@@ -84,20 +84,19 @@ test "back returns to a bookmark that has no way, even after a rewind from it" {
 test "requests that were granted since the bookmark stay granted" {
   var game = game_after(["f", "bookmark", "bihedagc"])
   granted = game.say("requests")
-  expect granted.count("[x]") == 6
+  expect marks(granted) == "xxxxx x"
   _ = game.say("back")
   expect game.say("requests") == granted
   expect game.say("note").starts_with("The printer is waiting")
 
-  announced = game.respond("hibegcda").filter(row => row.starts_with("  ["))
-  expect announced.size == 1 and announced[0].starts_with("  [x] The critic")
-  expect game.say("requests").count("[x]") == 7
+  expect marks(game.say("hibegcda")) == "-----x-"
+  expect marks(game.say("requests")) == "xxxxxxx"
 }
 
 test "back to a complete order prints no note, and grants nothing" {
   var game = game_after(["fhibgceda"])
   (note, granted) = (game.say("note"), game.say("requests"))
-  expect granted.count("[x]") == 4
+  expect marks(granted) == "xx x x "
   expect game.say("bookmark") == "Bookmarked: F H I B G C E D A."
   _ = game.say("again")
   expect game.say("back")
@@ -118,26 +117,26 @@ test "a bookmark replaces the one before, and neither command takes more words" 
 
 test "help counts if it came before the bookmark, or since the last again" {
   (typed, mark) = each(
-    ("hint; bookmark; back", "[h]"),
-    ("hint; bookmark; again; back", "[h]"),
-    ("hint; bookmark; again; back; bookmark; again; back", "[h]"),
-    ("bookmark; hint; back", "[h]"),
-    ("bookmark; again; f; hint; back", "[h]"),
-    ("bookmark; hint; again; back", "[x]"),
-    ("bookmark; hint; back; again; back", "[x]"),
-    ("hint; bookmark; back; again; f", "[x]"),
-    ("hint; bookmark; again; f; bookmark; back", "[x]"),
-    ("bookmark; b; hint; back", "[x]"),  // With no way left, the hint names no page.
+    ("hint; bookmark; back", "h"),
+    ("hint; bookmark; again; back", "h"),
+    ("hint; bookmark; again; back; bookmark; again; back", "h"),
+    ("bookmark; hint; back", "h"),
+    ("bookmark; again; f; hint; back", "h"),
+    ("bookmark; hint; again; back", "x"),
+    ("bookmark; hint; back; again; back", "x"),
+    ("hint; bookmark; back; again; f", "x"),
+    ("hint; bookmark; again; f; bookmark; back", "x"),
+    ("bookmark; b; hint; back", "x"),  // With no way left, the hint names no page.
   )
   var game = game_after(["aim critic", "f"] + typed.split(';').list())
-  expect game.say("hibgceda").count(mark) == 4
+  expect marks(game.say("hibgceda")) == "{mark}{mark}-{mark}-{mark}-"
 }
 
 test "going back to a helped ending doesn't turn its marks to [x]" {
   var game = game_after(["aim critic", "hint", "fhibgceda", "bookmark", "again"])
   for line in ["back", "undo", "a"] {
     _ = game.say(line)
-    expect game.say("requests").count("[h]") == 4
+    expect marks(game.say("requests")) == "hh h h "
   }
 }
 
@@ -147,8 +146,7 @@ test "a player who goes back after each hint, and then follows it, gets no [x]" 
     _ = game.play(["back", advice[..1], "bookmark"])
   }
 
-  expect game.say("requests").contains("[h] The critic")
-  expect not game.say("requests").contains("[x]")
+  expect marks(game.say("requests")) == "hh h h "
 }
 
 test "back says that a hint since the bookmark still counts, as often as it's typed" {
@@ -161,14 +159,14 @@ test "back says that a hint since the bookmark still counts, as often as it's ty
       """
   }
 
-  expect_tragedy_announced(game.respond("bgceda"), "[h]")
+  expect marks(game.say("bgceda")) == "hh-h-h-"
 }
 
 test "again and then back sheds a hint that came after the bookmark" {
   var game = game_after(["fhi", "bookmark", "again", "aim doctor", "hint", "back", "again"])
   expect game.say("back")
     == "Back to the bookmark.\nPerformed: F H I. In the orchestra: A B C D E G."
-  expect_tragedy_announced(game.respond("bgceda"), "[x]")
+  expect marks(game.say("bgceda")) == "xx-x-x-"
 }
 
 const back_to_helped_bookmark = """
@@ -181,12 +179,12 @@ const back_to_helped_bookmark = """
 test "back says that a hint led to the bookmark, even after an unhelped performance" {
   var game = game_after(["aim critic", "hint", "f", "bookmark", "again"])
   expect game.say("back") == back_to_helped_bookmark
-  expect_tragedy_announced(game.respond("hibgceda"), "[h]")
+  expect marks(game.say("hibgceda")) == "hh-h-h-"
 
   _ = game.say("again")
-  expect_tragedy_announced(game.respond("fhibgceda"), "[x]")
+  expect marks(game.say("fhibgceda")) == "xx-x-x-"
   expect game.say("back") == back_to_helped_bookmark
-  expect game.say("requests").count("[x]") == 4
+  expect marks(game.say("requests")) == "xx x x "
 }
 
 test "with hints on both sides of the bookmark, back speaks only of the one before" {
@@ -216,14 +214,5 @@ test "back to a complete order says that a hint still counts, and leaves each [x
     Your hint still counts as help. To go on without it, type again and then back.
     Every page has been performed. Type again for a new order.
     """
-  expect game.say("requests").count("[x]") == 4
-}
-
-// The order F H I B G C E D A grants these four requests.
-fn expect_tragedy_announced(rows: [Text], mark: Str) {
-  announced = rows.filter(row => row.starts_with("  ["))
-  expect announced.size == 4
-  for at, name in ["priest", "prompter", "conductor", "critic"] {
-    expect announced[at].starts_with("  {mark} The {name}")
-  }
+  expect marks(game.say("requests")) == "xx x x "
 }
