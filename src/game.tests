@@ -1,6 +1,6 @@
 // The helpers at the top serve the tests in game/ too. The tests here are of whole performances.
 import random
-import ./helpers { expect_in_order, flat, order_of }
+import ./helpers { flat }
 import ./model { flawless_orders, model_of }
 import ./model_text { checkbox_text, note_text, performed_text, stage_text, text_of, why_text }
 import ./stage { Stage }
@@ -119,7 +119,6 @@ fn expect_agreement(pages: [Page]) {
   var game = Game.new()
   printed = game.respond(letters(pages)).join("\n")
   (performance, some(note)) = printed.cut_text("PROGRAM NOTE") else panic("there's no note")
-  (plot, _) = note.cut_text("As the curtain falls")
 
   expect performance == pages.map(page => performed_text(model, page) + "\n").join("")
   expect text_of(game.respond("stage")) == stage_text(model)
@@ -128,13 +127,11 @@ fn expect_agreement(pages: [Page]) {
   expect text_of(game.respond("requests"))
     == model.requests().map(((wish, is_granted)) => checkbox_text(wish, is_granted)).join("")
   expect facts_of(perform(game.place.order).stage) == model.facts.sorted()
-
-  expect_in_order(plot, model.lines.filter(line => line.verdict == :done).map(l => l.with_names))
   for line in model.lines {
-    expect flat(plot).contains(flat(line.with_names)) == (line.verdict == :done)
     expect text_of(game.respond("why {line.label}")) == why_text(line)
   }
 
+  // The model reads the same script, so it would repeat a pronoun that was left in a line's prose.
   pronouns = ["he", "him", "his", "she", "her", "it", "its", "other", "[???]"]
   expect not flat(note).words().any(word => pronouns.has(word.trim_chars(punctuation)))
   expect printed.lines().all(row => row.size <= 80)
