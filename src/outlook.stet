@@ -1,4 +1,6 @@
 // Says how near a request is, from the pages that have been handed back.
+part outlook_rules
+
 import ./requests { Request }
 import ./running_order { RunningOrder }
 import ./script { Page }
@@ -29,14 +31,6 @@ pub fn of(request: Request, order: RunningOrder) -> Outlook {
   }
 
   panic("every request can be granted")
-}
-
-// `kept` is the longest start of the pages that has a way.
-pub spec fn is_last_chance(request: Request, kept: [Page], pages: [Page]) -> Bool {
-  kept.size <= pages.size
-    and kept == pages[..kept.size]
-    and ways_for(request, kept) > 0
-    and every size in kept.size + 1..pages.size + 1 { ways_for(request, pages[..size]) == 0 }
 }
 
 pub fn describe(request: Request, order: RunningOrder) -> Text {
@@ -73,18 +67,6 @@ pub fn hint(request: Request, order: RunningOrder) -> Hint? {
   }
 
   best
-}
-
-// The hint's page is one of the choices, and leaves as many ways as it says. No choice leaves more,
-// and the earlier ones leave fewer.
-spec fn is_best(hint: Hint, request: Request, pages: [Page], choices: [Page]) -> Bool {
-  hint.ways > 0
-    and hint.ways == ways_for(request, pages + [hint.page])
-    and (every other in choices { ways_for(request, pages + [other]) <= hint.ways })
-    and any at in 0..choices.size {
-      choices[at] == hint.page
-        and every earlier in 0..at { ways_for(request, pages + [choices[earlier]]) < hint.ways }
-    }
 }
 
 pub fn Hint.advice(self) -> Text { "Try page {@page.letter}, which leaves {ways_text(@ways)}." }

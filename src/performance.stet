@@ -1,5 +1,5 @@
 // Reads the pages aloud in their running order, and has the singers act on each line.
-part performance_rules, rehearsal
+part performance_rules, rehearsal, rehearsal_rules
 
 import ./cast { Candidate, Singer }
 import ./lines { Line, Phrase, is_called_for }
