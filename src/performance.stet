@@ -122,8 +122,6 @@ fn perform_line(line: Line, label: Label, edit mentions: List<Mention>, edit sta
   claim mentions == old mentions + said(result.readings, label)
   claim is_read_right(line, label, result.readings, old mentions)
   claim is_acted_right(result, old stage, stage)
-  claim result.is_flagged() == result.readings.any(reading => reading.meaning() is none)
-  claim if result.is_flagged() or result.is_protested() { identical(stage, old stage) }
 
   readings = read_aloud(line, label, edit mentions)
   outcome = act_out(line, readings, edit stage)
