@@ -5,11 +5,14 @@ part of performance
 pub spec fn rehearsal_of(pages: [Page]) -> Rehearsal? {
   last = pages.last() else return Rehearsal {}
   before = try rehearsal_of(pages[..pages.size - 1])
-  known_after(before, last)
+  after_if_it_returns(before, last)
 }
 
-// To a proof, this is none if the call doesn't return.
-fn known_after(before: Rehearsal, page: Page) -> Rehearsal? { before.after(page) }
+// `rehearsal_of` can't call `Rehearsal.after` itself. That may panic, and inside a recursive spec
+// function the prover won't suppose that a call returns. But it takes an ordinary function with an
+// optional result to be none if it doesn't return, so `some` tells a proof that `after` did.
+// See `stet doc PROVE-MORE.grows`.
+fn after_if_it_returns(before: Rehearsal, page: Page) -> Rehearsal? { before.after(page) }
 
 pub spec fn is_rehearsal_of(rehearsal: Rehearsal, pages: [Page]) -> Bool {
   rehearsal_of(pages) is some(expected) and identical(rehearsal, expected)
@@ -26,6 +29,10 @@ pub proof fn rehearsal_is_faithful(order: RunningOrder) {
   keeps_step(order, order.pages.size)
 }
 
+// After the order's first `count` pages, a rehearsal has the same mentions, stage and incidents as
+// `perform` has at that point in its loop. The proof goes page by page, and then line by line.
+// `f.given(…).after(n)` holds f's variables after n turns of its loop, and `after(n, at)` holds
+// them after `at` turns of the inner loop as well.
 proof fn keeps_step(order: RunningOrder, count: Size) {
   require perform(order) returns _, count <= order.pages.size
   claim if rehearsal_of(order.pages[..count]) is some(rehearsal) {

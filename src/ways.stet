@@ -26,6 +26,11 @@ pub fn count(request: Request, pages: [Page]) -> Int {
   counts.sum()
 }
 
+// This and `count_from` call each other, once for each page of an order. This one rehearses `next`,
+// and hands the other loose pages to `count_from`.
+//
+// In both, `pages` are those that `so_far` has rehearsed. Only the claims need them, so they're
+// `ProofOnly`, which saves building a list at every step of every order.
 fn count_after(
   request: Request,
   pages: ProofOnly<List<Page>>,
@@ -40,6 +45,8 @@ fn count_after(
   count_from(request, proof_only(pages + [next]), (copy so_far).after(next), rest)
 }
 
+// Judges a complete order, gives up on a hopeless one, or else adds up `count_after` for each page
+// that could come next.
 fn count_from(
   request: Request,
   pages: ProofOnly<List<Page>>,

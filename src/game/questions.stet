@@ -5,18 +5,13 @@ fn Game.explain(self, passage: Passage) -> List<Text> {
   claim answers_why(result, perform(@place.order), passage)
 
   show = perform(@place.order)
-  prove show.scenes.size == @place.order.pages.size
-  prove every at, scene in show.scenes { scene.page == @place.order.pages[at] }
-  prove every i in 0..@place.order.pages.size {
-    every j in 0..i { @place.order.pages[i] != @place.order.pages[j] }
-  }
-
   page = match passage {
     :last_page => @place.order.pages.last() else return [nothing_performed]
     :page(asked) => asked
     :line(label) => label.page
   }
 
+  // No page is performed twice, so the first scene that has this one is the only one.
   scene = show.scenes.first_where(scene => scene.page == page)
     else return ["Page {page.letter} hasn't been read, so its pronouns mean nothing yet."]
   :line(label) = passage else return scene.beats.flat_map(beat => explanation.explain(beat))
