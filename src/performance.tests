@@ -102,11 +102,11 @@ fn made_up_line(edit rng: random.Rng) -> Line {
   Line(verb, "{wording}.")
 }
 
-// The script can't reach every protest or ending. It has only one wedding, for example. A rehearsal
-// cuts the lines that the model wouldn't do, which leaves a flawless night.
+// The script can't reach every protest or ending. It has only one wedding, for example. Drawn lines
+// seldom make a flawless night, so `is_flawless` leaves out those that the model wouldn't do.
 test "a made-up opera has the model's transcript, stage, note and requests" (
   seed: u64,
-  is_rehearsed: Bool,
+  is_flawless: Bool,
 ) {
   var rng = random.new(seed), model = Model {}, show = Performance {}
   for page in Page.all {
@@ -116,7 +116,7 @@ test "a made-up opera has the model's transcript, stage, note and requests" (
       label = Label { page, line_number: beats.size + 1 }
       var next = copy model
       next.read(label.text(), line.verb.name, wording_of(line))
-      if is_rehearsed and next.lines.last()?.verdict != :done { continue }
+      if is_flawless and next.lines.last()?.verdict != :done { continue }
       model = next
       beats.push(perform_line(line, label, edit show.mentions, edit show.stage))
     }

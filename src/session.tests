@@ -17,19 +17,20 @@ table Favorite | pages: Str {
   comedy       | "fbihedagc"
 }
 
-// The model is too slow to count the other requests' ways. Those for these four are all flawless.
-table Aim   | title: Str  | wish_number: Size {
-  conductor | "Conductor" | 3
-  children  | "Children"  | 4
-  critic    | "Critic"    | 5
-  mother    | "Mother"    | 6
+// The requests that a session aims at. Their ways are all flawless orders, which are few. The model
+// is too slow to count the other requests' ways.
+table FlawlessRequest | title: Str  | wish_number: Size {
+  conductor           | "Conductor" | 3
+  children            | "Children"  | 4
+  critic              | "Critic"    | 5
+  mother              | "Mother"    | 6
 }
 
 // Each flawless order, and whether it grants each request.
 const flawless: List<(List<Page>, List<Bool>)> =
   flawless_orders([]).map(pages => (pages, model_of(pages).requests().map(request => request.1)))
 
-fn ways_for(aim: Aim, start: [Page]) -> Int {
+fn ways_for(aim: FlawlessRequest, start: [Page]) -> Int {
   flawless.count(((pages, grants)) => pages[..start.size] == start and grants[aim.wish_number])
 }
 
@@ -41,11 +42,11 @@ type Step =
   | hand_back(Batch)  // It's often refused.
   | hand_back_loose(seed: u8, is_all: Bool)
   | start_over_with(Favorite)
-  | follow_hints(Aim)  // to the end
-  | aim(Aim)
+  | follow_hints(FlawlessRequest)  // to the end
+  | aim(FlawlessRequest)
   | aim_off
   | aim_at_nobody
-  | hint(fallback: Aim, is_followed: Bool)
+  | hint(fallback: FlawlessRequest, is_followed: Bool)
   | rewind
   | undo
   | again
@@ -67,9 +68,9 @@ type Session {
   order: List<Page> = [],
   granted: List<Text> = [],
   granted_unhelped: List<Text> = [],
-  aim: Aim? = none,
+  aim: FlawlessRequest? = none,
   is_helped: Bool = false,
-  bookmark: (List<Page>, Aim?)? = none,
+  bookmark: (List<Page>, FlawlessRequest?)? = none,
   was_helped_at_bookmark: Bool = false,
 }
 
@@ -240,7 +241,7 @@ fn Session.hand_back(edit self, batch: [Page]) {
 }
 
 // If the game would choose an aim that the model can't count, this aims at `fallback` first.
-fn Session.hint(edit self, fallback: Aim, is_followed: Bool) {
+fn Session.hint(edit self, fallback: FlawlessRequest, is_followed: Bool) {
   var chosen = ""
   if @aim is none {
     wanted = model_of([]).requests().find_where(((wish, _)) => not @granted.has(wish)) else {
@@ -248,7 +249,7 @@ fn Session.hint(edit self, fallback: Aim, is_followed: Bool) {
       return
     }
 
-    @aim = Aim.all.first_where(aim => aim.wish_number == wanted)
+    @aim = FlawlessRequest.all.first_where(aim => aim.wish_number == wanted)
     match @aim {
       some(aim) => chosen = "Aiming at the {aim.name}.\n"
       none => @play(:aim(fallback))
@@ -339,7 +340,7 @@ fn Session.warning(self) -> Text {
 fn Session.position(self) -> Text { @progress() + @outlook() }
 
 // The position of the earliest page after which the aim had no way.
-fn Session.lost_at(self, aim: Aim) -> Size? {
+fn Session.lost_at(self, aim: FlawlessRequest) -> Size? {
   List.filled_by(@order.size, at => ways_for(aim, @order[..at + 1])).find(0)
 }
 
