@@ -14,7 +14,7 @@ fn Game.go_back(edit self) -> List<Text> {
 
   bookmark = @bookmark else return ["There is no bookmark."]
 
-  // Help is merged, and not restored. If `back` could forget a hint, it would lead to an [x].
+  // Help alone is merged, and not restored, so that `back` never forgets a hint.
   @place = Place { ..bookmark, is_helped: bookmark.is_helped or @place.is_helped }
 
   warning: List<Text> = if bookmark.is_helped {
