@@ -161,3 +161,23 @@ test "a player who finds every flawless order is granted every request" {
   for pages in flawless_orders([]) { _ = game.play(["again", letters(pages)]) }
   expect Request.all.filter(request => not game.granted.has(request)) == []
 }
+
+const readme: [u8] = embed "../README.md"
+
+// Each command there follows a ">", and a reply that starts with "[...]" is shown only from there.
+test "the README's first game runs as shown" {
+  var game = Game.new()
+  turns = readme.utf8_lossy().split_text("\n    > ").map(turn => "{turn}")[1..]
+  expect turns.size == 3
+  for turn in turns {
+    rows = turn.lines()
+    end = rows[1..].find_where(row => not row.is_empty() and not row.starts_with("    "))
+      else rows.size - 1
+    shown = rows[1..][..end].map(row => row.trim_prefix("    ")).join("\n")
+    printed = game.say(rows[0])
+    match shown.trim_end().strip_prefix("[...]") {
+      some(ending) => expect printed.ends_with(ending)
+      none => expect printed == shown.trim_end()
+    }
+  }
+}
